@@ -6,7 +6,10 @@ pub type Millimetres = Int where 0 <= it <= 1_000_000_000
 pub type Milliseconds = Int where 0 <= it <= 1_000_000_000
 pub type BrakingRate = Int where 1 <= it <= 1_000_000_000  // In mm/s².
 
-pub data Move { distance: Millimetres, duration: Milliseconds } where duration > 0
+// Two positions may be on either side of 0.
+pub type Distance = Int where 0 <= it <= 2_000_000_000
+
+pub data Move { distance: Distance, duration: Milliseconds } where duration > 0
 
 // Whether the move's exact speed is `limit` mm/s or less.
 pub spec fn is_no_faster(distance: Int, duration: Int, limit: Int) -> Bool {
@@ -38,4 +41,12 @@ pub fn Move.stopping_distance(self, rate: BrakingRate) -> i128 {
   scaled = i128(@distance) * 1000
   divisor = 2 * i128(rate) * @duration * @duration
   (scaled * scaled + divisor - 1) / divisor
+}
+
+pub proof fn more_room_is_enough(distance: Int, duration: Int, rate: Int, room: Int, more: Int) {
+  require rate > 0, duration > 0, room <= more, stops_within(distance, duration, rate, room)
+  claim stops_within(distance, duration, rate, more)
+
+  prove 2 * rate * duration * duration > 0
+  prove (more - room) * (2 * rate * duration * duration) >= 0
 }
