@@ -1,4 +1,5 @@
 // The rules that a cue's points have to keep to, and the problems that come of breaking them.
+import json { Json }
 import ./motion { BrakingRate, Millimetres, Milliseconds, Move, is_no_faster, stops_within }
 
 pub type Speed = Int where 1 <= it <= 1_000_000_000  // In mm/s.
@@ -7,10 +8,10 @@ pub type Kilograms = Int where 0 <= it <= 1_000_000_000
 // A height above the arbor's bottom stop. It can be negative, since that's for the rules to refuse.
 pub type Position = Int where -1_000_000_000 <= it <= 1_000_000_000
 
-pub data Point { time_ms: Milliseconds, position_mm: Position }
+pub data Point is Json { time_ms: Milliseconds, position_mm: Position }
 
 // What one line set allows, with the load that's on its arbor.
-pub data Limits {
+pub data Limits is Json {
   travel_mm: Millimetres,
   max_speed_mm_per_s: Speed,
   load_kg: Kilograms,
@@ -62,8 +63,7 @@ pub fn move_between(from: Point, to: Point) -> Move? {
 pub fn stopping_margin(from: Point, to: Point, limits: Limits) -> i128? {
   claim (result is not none) == (to.time_ms > from.time_ms and to.position_mm < from.position_mm)
   claim if result is some(margin) {
-    can_stop(from, to, limits, to.position_mm - margin)
-      and not can_stop(from, to, limits, to.position_mm - margin - 1)
+    every spare: Int { (spare <= margin) == can_stop(from, to, limits, to.position_mm - spare) }
   }
 
   if to.position_mm >= from.position_mm { return none }
