@@ -1,0 +1,62 @@
+// A cue's profile, which is the plain text that the operator edits:
+//
+//     line set: 7
+//
+//     # time (ms)  position (mm)
+//               0           9000
+//            4000           5000  # the operator's own comment
+import ./motion { Milliseconds }
+import ./safety { Point, Position }
+
+// This starts a comment of the program's, which is written afresh each time that the editor opens.
+pub const marker = "#>"
+
+const line_set_label = "line set:"
+
+// The operator's own lines, without the program's comments.
+pub type Profile { pub readonly lines: List<Text> }
+
+pub type Line = blank | line_set(Text) | point(Point) | unreadable(Mistake)
+
+pub table Mistake | message: Str {
+  not_a_row       | "expected a time and a position, with a space between them"
+  bad_time        | "the time has to be a whole number of ms, from 0 to 1000000000"
+  bad_position    | "the position has to be a whole number of mm, within the arbor's travel"
+}
+
+pub fn Profile.of(line_set: Str, points: [Point]) -> Profile {
+  heading: List<Text> = ["{line_set_label} {line_set}", "", "# time (ms)  position (mm)"]
+  Profile { lines: heading + points.map(point => row(point)) }
+}
+
+fn row(point: Point) -> Text {
+  "{point.time_ms}".pad_start(11) + "{point.position_mm}".pad_start(15)
+}
+
+pub fn Profile.read(text: Str) -> Profile {
+  var lines = List<Text>()
+
+  // Some editors put a byte-order mark at the start of what they save.
+  for line in text.trim_prefix("\u{feff}").lines() {
+    (own, comment) = line.cut_text(marker)
+    if comment is none or not own.is_blank() { lines.push(own.trim_end()) }
+  }
+
+  Profile { lines }
+}
+
+pub fn Profile.text(self) -> Text { @lines.map(line => "{line}\n").join("") }
+
+pub fn parse_line(line: Str) -> Line {
+  content = line.cut('#').0.trim()
+  if content.is_empty() { return :blank }
+  if content.strip_prefix(line_set_label) is some(name) { return :line_set(name.trim()) }
+
+  [time, position] = content.words().list() else return :unreadable(:not_a_row)
+  time_ms = parse_time(time) else return :unreadable(:bad_time)
+  position_mm = parse_position(position) else return :unreadable(:bad_position)
+  :point(Point { time_ms, position_mm })
+}
+
+fn parse_time(word: Str) -> Milliseconds? { Milliseconds.of(try word.to_int()) }
+fn parse_position(word: Str) -> Position? { Position.of(try word.to_int()) }
