@@ -33,7 +33,7 @@ fn is_line_set_name(name: Str) -> Bool {
 
 pub fn Rig.limits(self, name: Str) -> Limits fails Unusable {
   claim succeeds == (@line_sets.get(name) is some(set) and set.is_within_braking_table())
-  claim if succeeds { @line_sets.get(name) is some(set) and set.allows(result) }
+  claim if succeeds { @has_limits(name, result) }
 
   set = @line_sets.get(name) else fail Unusable.unknown
   row = set.braking.first_where(row => set.load_kg <= row.up_to_kg)
@@ -45,6 +45,10 @@ pub fn Rig.limits(self, name: Str) -> Limits fails Unusable {
     load_kg: set.load_kg,
     braking_mm_per_s2: row.mm_per_s2,
   }
+}
+
+pub spec fn Rig.has_limits(self, name: Str, limits: Limits) -> Bool {
+  @line_sets.get(name) is some(set) and set.allows(limits)
 }
 
 spec fn LineSet.is_within_braking_table(self) -> Bool {
