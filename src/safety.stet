@@ -63,7 +63,9 @@ pub fn move_between(from: Point, to: Point) -> Move? {
 pub fn stopping_margin(from: Point, to: Point, limits: Limits) -> i128? {
   claim (result is not none) == (to.time_ms > from.time_ms and to.position_mm < from.position_mm)
   claim if result is some(margin) {
-    every spare: Int { (spare <= margin) == can_stop(from, to, limits, to.position_mm - spare) }
+    every spare: Int {
+      (spare <= margin) == can_stop(from, to, limits, to.position_mm - spare)
+    }
   }
 
   if to.position_mm >= from.position_mm { return none }
