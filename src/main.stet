@@ -4,6 +4,7 @@ import io
 import ./cue { Cue }
 import ./session
 import ./show { CueName }
+import ./storage
 
 // Edits the flying cues in show.json, and checks them against the line sets in rig.json. Run it in
 // the folder that has those files.
@@ -28,6 +29,12 @@ fn edit_command(name: CueName, line_set: Text?) -> u8 {
     }
     :gave_up => {
       io.print_error("Cue {name} wasn't saved.")
+      if storage.load_draft(name) is not none {
+        io.print_error(
+          "Its draft is in {storage.draft_file(name).display()}, and opens when you next edit it."
+        )
+      }
+
       exit_not_passed
     }
   }

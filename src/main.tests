@@ -60,6 +60,70 @@ test "giving up leaves the show as it was" with scenarios {
   })
 }
 
+test "a cue that's given up is kept as a draft, which opens next time" with scenarios {
+  on_stage(() => {
+    _ = save_first_cue()
+    expect run_command("EDITOR=overrunning edit 1") == CommandResult {
+      exit_code: 1,
+      stderr: "Cue 1 wasn't saved.\nIts draft is in drafts/1.cue, and opens when you next edit it.\n",
+    }
+
+    expect read_file("drafts/1.cue") == editors.overrunning
+
+    page = run_command("EDITOR=idle edit 1").stdout
+    expect page.contains("1 problem to fix") and page.contains("5000 600  # on the blackout")
+    expect run_command("EDITOR=broken edit 1").exit_code == 1
+    expect read_file("drafts/1.cue") == editors.overrunning
+
+    expect run_command("EDITOR=learning edit 1").exit_code == 0
+    expect read_file("drafts/1.cue") is none
+  })
+}
+
+test "what an editor saved before it quit with an error is the draft" with scenarios {
+  on_stage(() => {
+    expect run_command("EDITOR=aborting edit 1 --line heavy").exit_code == 1
+    expect read_file("drafts/1.cue") == editors.safe
+  })
+}
+
+test "there's no draft if nothing was typed" with scenarios {
+  on_stage(() => {
+    expect run_command("EDITOR=idle edit 1 --line heavy").stderr == "Cue 1 wasn't saved.\n"
+    expect read_file("drafts/1.cue") is none
+  })
+}
+
+test "a cue's name can't lead its draft out of the folder" with scenarios {
+  on_stage(() => {
+    expect run_command("EDITOR=overrunning edit '../Act 1' --line heavy").exit_code == 1
+    expect read_file("drafts/..%2FAct%201.cue") == editors.overrunning
+  })
+}
+
+test "the typing is kept if the rig or the show is damaged while the editor is open"
+    with scenarios {
+  file = each("rig.json", "show.json")
+  on_stage(() => {
+    process = start_command("EDITOR=slow edit 1 --line heavy")
+    _ = tasks.sleep(10s)
+    write_file(file, "oops")
+    expect process.wait_for_exit(10m) == 2
+    expect read_file(file) == "oops"
+    expect read_file("drafts/1.cue") == editors.safe
+  })
+}
+
+test "one cue is edited at a time" with scenarios {
+  on_stage(() => {
+    process = start_command("EDITOR=slow edit 1 --line heavy")
+    _ = tasks.sleep(10s)
+    expect run_command("EDITOR=rising edit 1 --line light")
+      == trouble("another cue is being edited in this folder")
+    expect process.wait_for_exit(10m) == 0
+  })
+}
+
 test "a cue is checked against the load that's there when the editor closes" with scenarios {
   on_stage(() => {
     process = start_command("EDITOR=slow edit 1 --line heavy")

@@ -1,6 +1,5 @@
 // One sitting at the editor, which lasts until the cue passes or the operator gives up.
 import error
-import io
 import user
 import ./cue { Cue }
 import ./page
@@ -12,15 +11,22 @@ import ./storage
 pub type Outcome = saved(Cue) | gave_up
 
 pub fn edit_cue(name: CueName, line_set: Text?) -> Outcome {
+  rig = storage.load_rig()
+  _lock = storage.lock_drafts()
   var draft = starting_profile(name, line_set)
-  var shown = page.render(name, draft, Review.of(draft, storage.load_rig()))
+  var shown = page.render(name, draft, Review.of(draft, rig))
   loop {
-    draft = Profile.read(run_editor(shown) else return :gave_up)
+    edited = Profile.read(run_editor(name, shown) else return :gave_up)
+
+    // The draft is saved first, so that nothing that goes wrong from here on loses the typing.
+    if edited != draft { storage.save_draft(name, edited) }
+    draft = edited
 
     // The rig is read again, since the arbor may have been reloaded while the editor was open.
     checked = Review.of(draft, storage.load_rig())
     if checked.cue is some(passed) {
       storage.save_cue(name, passed)
+      storage.remove_draft(name)
       return :saved(passed)
     }
 
@@ -31,22 +37,25 @@ pub fn edit_cue(name: CueName, line_set: Text?) -> Outcome {
   }
 }
 
+// Returns the cue's draft, or else its saved version, or else an empty table.
 fn starting_profile(name: CueName, line_set: Text?) -> Profile {
-  if storage.load_show().cues.get(name) is some(saved) {
-    return Profile.of(saved.line_set, saved.points)
-  }
+  saved = storage.load_show()
+  if storage.load_draft(name) is some(draft) { return draft }
+  if saved.cues.get(name) is some(passed) { return Profile.of(passed.line_set, passed.points) }
 
-  Profile.of(
-    line_set else fail error.other("cue {name} is new, so name its line set with --line"),
-    [],
-  )
+  chosen = line_set else fail error.other("cue {name} is new, so name its line set with --line")
+  Profile.of(chosen, [])
 }
 
-// Returns none if the editor ends with an error.
-fn run_editor(text: Str) -> Text? {
-  match user.any_editor(text, io.temp_folder(), ".txt") {
+// Returns none if the editor ends with an error. What it had saved by then becomes the draft.
+fn run_editor(name: CueName, text: Str) -> Text? {
+  match user.any_editor(text, storage.drafts_folder, ".txt") {
     :saved(edited) => edited
     :no_editor => fail error.other("set VISUAL or EDITOR to name your editor")
-    :failed(_) | :draft_left(_, _) => none
+    :failed(_) => none
+    :draft_left(file, _) => {
+      storage.adopt_draft(name, file)
+      none
+    }
   }
 }

@@ -3,11 +3,13 @@ import error
 import io
 import json
 import ./cue { Cue }
+import ./profile { Profile }
 import ./rig { Rig }
 import ./show { CueName, Show }
 
 const rig_file: Path = "rig.json"
 const show_file: Path = "show.json"
+pub const drafts_folder: Path = "drafts"
 
 pub fn load_rig() -> Rig {
   json.decode_strict<Rig>(io.read(rig_file)) catch json.Error(e) {
@@ -32,3 +34,26 @@ pub fn save_cue(name: CueName, passed: Cue) {
 fn read_show(contents: [u8]?) -> Show {
   Show.read(contents) catch e { fail error.other("show.json: {e}") }
 }
+
+// Keeps out other sittings for as long as the result is held, so that two can't share a draft.
+pub fn lock_drafts() -> io.Lock {
+  io.make_folders(drafts_folder)
+  io.lock("drafts/", 0s) catch io.Error { reason: :busy, .. } {
+    fail error.other("another cue is being edited in this folder")
+  }
+}
+
+// The name is encoded, since a cue's may have a slash in it.
+pub fn draft_file(name: CueName) -> Path { "{drafts_folder}/{name.percent_encode()}.cue" }
+
+pub fn load_draft(name: CueName) -> Profile? {
+  contents = io.read(draft_file(name)) catch io.Error { reason: :missing, .. } { return none }
+  Profile.read(contents.utf8_lossy())
+}
+
+pub fn save_draft(name: CueName, draft: Profile) { io.save(draft_file(name), draft.text()) }
+
+// Makes a draft of the file that an editor has left behind.
+pub fn adopt_draft(name: CueName, left: Path) { io.rename(left, draft_file(name)) }
+
+pub fn remove_draft(name: CueName) { io.remove(draft_file(name)) }

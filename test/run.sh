@@ -45,3 +45,17 @@ printf 'line set: 7\n0 5600\n5000 600\n' > "$1"
 END
 expect_exit 1 env EDITOR='sh stubborn' "$PROGRAM" edit 12
 cmp show.json saved.json
+expect_text drafts/12.cue '5000 600'
+
+# This one saves its work, and then quits with an error.
+cat > aborting <<'END'
+echo '# ask about the weight' >> "$1"
+exit 1
+END
+expect_exit 1 env EDITOR='sh aborting' "$PROGRAM" edit 12
+cmp show.json saved.json
+expect_text drafts/12.cue '# ask about the weight'
+[ "$(ls -A drafts)" = 12.cue ]
+
+expect_exit 0 env EDITOR='sh learning' "$PROGRAM" edit 12
+[ -z "$(ls -A drafts)" ]
