@@ -2,6 +2,7 @@
 import cli
 import io
 import ./cue { Cue }
+import ./listing
 import ./session
 import ./show { CueName }
 import ./storage
@@ -10,6 +11,7 @@ import ./storage
 // the folder that has those files.
 type Command =
   | edit_cue(cue: CueName, EditOptions)  // open a cue in your editor, and save it once it passes
+  | list  // list the saved cues, and check them against the rig as it is now
 
 data EditOptions {
   line: Text?,  // the line set of a new cue
@@ -46,6 +48,14 @@ fn summary(passed: Cue) -> Text {
   "{peak}, smallest stopping margin {margin} mm"
 }
 
+fn list_command() -> u8 {
+  stage = storage.load_rig()
+  saved = storage.load_show()
+  io.write_stdout(listing.render(saved, stage))
+  any_fails = saved.cues.any((_, passed) => listing.standing(passed, stage) is :failing)
+  if any_fails { exit_not_passed } else { 0 }
+}
+
 fn main() -> u8 {
   command = cli.read<Command>("flycue") catch e { return cli.report(e) }
   run(command) catch e { io.report(exit_trouble, "flycue: {e}") }
@@ -54,5 +64,6 @@ fn main() -> u8 {
 fn run(command: Command) -> u8 {
   match command {
     :edit_cue(name, options) => edit_command(name, options.line)
+    :list => list_command()
   }
 }

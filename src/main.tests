@@ -54,6 +54,7 @@ test "giving up leaves the show as it was" with scenarios {
     expect run_command("EDITOR={editor} edit 1 --line light").exit_code == 1
     expect read_file("show.json") is none
 
+    write_file("drafts/1.cue", editors.rising)
     saved = save_first_cue()
     expect run_command("EDITOR={editor} edit 1").exit_code == 1
     expect read_file("show.json") == saved
@@ -134,6 +135,23 @@ test "a cue is checked against the load that's there when the editor closes" wit
   })
 }
 
+test "a new cue's line set has to be one that can be used" with scenarios {
+  on_stage(() => {
+    expect run_command("EDITOR=safe edit 1 --line 9") == trouble(`the rig has no line set "9"`)
+    expect run_command("EDITOR=safe edit 1 --line overloaded")
+      == trouble("line set overloaded has no braking rate for its load of 600 kg")
+  })
+}
+
+test "--line has to agree with a cue that's already there" with scenarios {
+  on_stage(() => {
+    _ = save_first_cue()
+    expect run_command("EDITOR=idle edit 1 --line light").exit_code == 0
+    expect run_command("EDITOR=idle edit 1 --line heavy")
+      == trouble("cue 1 isn't on line set heavy, so leave out --line and change that in the editor")
+  })
+}
+
 test "a show file that's damaged isn't replaced" with scenarios {
   on_stage(() => {
     damaged = save_first_cue().replace(`"position_mm": 1200`, `"position_mm": 12000`)
@@ -157,5 +175,40 @@ test "a command that can't start says why" with scenarios {
     scenarios.remove_file("rig.json")
     expect run_command("EDITOR=safe edit 1 --line heavy")
       == trouble(`"rig.json": no such file or folder`)
+  })
+}
+
+test "the list has each cue once, in the order that they were first saved" with scenarios {
+  on_stage(() => {
+    expect run_command("list").stdout == "cue  line set  peak mm/s  margin mm  status\n"
+    expect run_command("EDITOR=rising edit 2 --line light").exit_code == 0
+    _ = save_first_cue()
+    expect run_command("EDITOR=safe edit 2").exit_code == 0
+    expect run_command("list") == CommandResult {
+      stdout: """
+        cue  line set  peak mm/s  margin mm  status
+        2    heavy           500        350  passes
+        1    light          1200          -  passes
+
+        """,
+    }
+  })
+}
+
+test "the list shows what a change of load has done to a saved cue" with scenarios {
+  on_stage(() => {
+    write_file("rig.json", rig_json(heavy_kg: 100))
+    expect run_command("EDITOR=overrunning edit 1 --line heavy").exit_code == 0
+
+    write_file("rig.json", rig_json(heavy_kg: 150))
+    expect run_command("list").stdout.ends_with("its figures are from before the rig changed\n")
+    expect run_command("EDITOR=idle edit 1").exit_code == 0
+    expect run_command("list").stdout.ends_with("  passes\n")
+
+    for heavy_kg in [201, 501] {
+      write_file("rig.json", rig_json(heavy_kg))
+      listed = run_command("list")
+      expect listed.exit_code == 1 and listed.stdout.ends_with("FAILS with the rig as it is now\n")
+    }
   })
 }

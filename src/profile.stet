@@ -47,6 +47,10 @@ pub fn Profile.read(text: Str) -> Profile {
 
 pub fn Profile.text(self) -> Text { @lines.map(line => "{line}\n").join("") }
 
+pub fn Profile.names_line_set(self, name: Str) -> Bool {
+  @lines.any(line => parse_line(line) is :line_set(named) and named == name)
+}
+
 pub fn parse_line(line: Str) -> Line {
   content = line.cut('#').0.trim()
   if content.is_empty() { return :blank }

@@ -1,20 +1,22 @@
 // One sitting at the editor, which lasts until the cue passes or the operator gives up.
 import error
+import system
 import user
 import ./cue { Cue }
 import ./page
 import ./profile { Profile }
 import ./review { Review }
+import ./rig { Rig }
 import ./show { CueName }
 import ./storage
 
 pub type Outcome = saved(Cue) | gave_up
 
 pub fn edit_cue(name: CueName, line_set: Text?) -> Outcome {
-  rig = storage.load_rig()
+  stage = storage.load_rig()
   _lock = storage.lock_drafts()
-  var draft = starting_profile(name, line_set)
-  var shown = page.render(name, draft, Review.of(draft, rig))
+  var draft = starting_profile(name, line_set, stage)
+  var shown = page.render(name, draft, Review.of(draft, stage))
   loop {
     edited = Profile.read(run_editor(name, shown) else return :gave_up)
 
@@ -37,14 +39,32 @@ pub fn edit_cue(name: CueName, line_set: Text?) -> Outcome {
   }
 }
 
-// Returns the cue's draft, or else its saved version, or else an empty table.
-fn starting_profile(name: CueName, line_set: Text?) -> Profile {
-  saved = storage.load_show()
-  if storage.load_draft(name) is some(draft) { return draft }
-  if saved.cues.get(name) is some(passed) { return Profile.of(passed.line_set, passed.points) }
+fn starting_profile(name: CueName, line_set: Text?, stage: Rig) -> Profile {
+  if earlier_profile(name) is some(earlier) {
+    // A table that was written for one arbor mustn't be taken for another's.
+    if line_set is some(chosen) and not earlier.names_line_set(chosen) {
+      fail error.other(
+        "cue {name} isn't on line set {chosen}, so leave out --line and change that in the editor"
+      )
+    }
+
+    return earlier
+  }
 
   chosen = line_set else fail error.other("cue {name} is new, so name its line set with --line")
+  _ = stage.limits(chosen) catch reason {
+    fail error.other(system.unquoted_line(review.why_unusable(chosen, reason)))
+  }
+
   Profile.of(chosen, [])
+}
+
+// Returns the cue's draft, or else its saved version.
+fn earlier_profile(name: CueName) -> Profile? {
+  // The show is read even if there's a draft, to report any damage before the operator starts.
+  saved = storage.load_show()
+  if storage.load_draft(name) is some(draft) { return draft }
+  saved.cues.get(name).map(passed => Profile.of(passed.line_set, passed.points))
 }
 
 // Returns none if the editor ends with an error. What it had saved by then becomes the draft.
