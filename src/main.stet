@@ -1,6 +1,7 @@
 // The command line, and what each command prints.
 import cli
 import io
+import sockets
 import ./cue { Cue }
 import ./listing
 import ./session
@@ -31,7 +32,7 @@ fn edit_command(name: CueName, line_set: Text?) -> u8 {
     }
     :gave_up => {
       io.print_error("Cue {name} wasn't saved.")
-      if storage.load_draft(name) is not none {
+      if as_cleanup(() => storage.load_draft(name)) is not none {
         io.print_error(
           "Its draft is in {storage.draft_file(name).display()}, and opens when you next edit it."
         )
@@ -58,7 +59,15 @@ fn list_command() -> u8 {
 
 fn main() -> u8 {
   command = cli.read<Command>("flycue") catch e { return cli.report(e) }
-  run(command) catch e { io.report(exit_trouble, "flycue: {e}") }
+
+  // If the terminal closes while the editor is open, what the editor has saved is kept as the
+  // draft.
+  (exit_code, received) = sockets.until_signal([:hup, :term], 5s, () => {
+    run(command) catch e { io.report(exit_trouble, "flycue: {e}") }
+  })
+
+  if received is some(signal) { Signals.exit_with_signal(signal) }
+  exit_code
 }
 
 fn run(command: Command) -> u8 {

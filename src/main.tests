@@ -1,6 +1,10 @@
 // These tests run the real main on a simulated machine.
 import tasks
-import server/scenarios { CommandResult, read_file, run_command, start_command, write_file }
+import unix
+import server/scenarios {
+  CommandResult, check_all_or_nothing, check_concurrent, read_file, run_command, start_command,
+  write_file,
+}
 import ./editors
 import ./samples { rig_json }
 
@@ -210,5 +214,53 @@ test "the list shows what a change of load has done to a saved cue" with scenari
       listed = run_command("list")
       expect listed.exit_code == 1 and listed.stdout.ends_with("FAILS with the rig as it is now\n")
     }
+  })
+}
+
+test "a signal while the editor is open keeps the draft, and leaves the show alone" with scenarios {
+  (signal, exit_code) = each<(unix.SignalKind, Int)>((:hup, 129), (:term, 143))
+  on_stage(() => {
+    saved = save_first_cue()
+    process = start_command("EDITOR=slow edit 1")
+    _ = tasks.sleep(10s)
+    process.signal(signal)
+    expect process.wait_for_exit(10s) == exit_code
+    expect read_file("drafts/1.cue") == editors.safe
+    expect read_file("show.json") == saved
+  })
+}
+
+test "the typing is printed if the disk is too full for a draft" with scenarios {
+  on_stage(() => {
+    process = start_command("EDITOR=slow edit 1 --line heavy")
+    _ = tasks.sleep(10s)
+    scenarios.set_disk_fault(:full)
+    expect process.wait_for_exit(10m) == 2
+    expect process.stderr().contains(editors.safe)
+    expect read_file("show.json") is none
+  })
+}
+
+test "whatever fails, the show has the old cue or the new one" with scenarios {
+  on_stage(() => {
+    _ = save_first_cue()
+    check_all_or_nothing("EDITOR=safe edit 1", reads: ["list"])
+  })
+}
+
+table Concurrent  | arguments: Str {
+  first_cue       | "EDITOR=safe edit 1"
+  first_cue_again | "EDITOR=rising edit 1"
+  second_cue      | "EDITOR=rising edit 2 --line light"
+  list            | "list"
+}
+
+test "two commands at once act as if one ran after the other" (
+  first: Concurrent,
+  second: Concurrent,
+) with scenarios {
+  on_stage(() => {
+    _ = save_first_cue()
+    check_concurrent(first.arguments, second.arguments, reads: ["list"], busy: ["being edited"])
   })
 }

@@ -1,5 +1,6 @@
 // One sitting at the editor, which lasts until the cue passes or the operator gives up.
 import error
+import io
 import system
 import user
 import ./cue { Cue }
@@ -21,14 +22,17 @@ pub fn edit_cue(name: CueName, line_set: Text?) -> Outcome {
     edited = Profile.read(run_editor(name, shown) else return :gave_up)
 
     // The draft is saved first, so that nothing that goes wrong from here on loses the typing.
-    if edited != draft { storage.save_draft(name, edited) }
+    if edited != draft { keep_draft(name, edited) }
     draft = edited
 
     // The rig is read again, since the arbor may have been reloaded while the editor was open.
     checked = Review.of(draft, storage.load_rig())
     if checked.cue is some(passed) {
       storage.save_cue(name, passed)
-      storage.remove_draft(name)
+      storage.remove_draft(name) catch e {
+        Log.line("flycue: the cue is saved, but its draft couldn't be removed: {e}")
+      }
+
       return :saved(passed)
     }
 
@@ -67,6 +71,14 @@ fn earlier_profile(name: CueName) -> Profile? {
   saved.cues.get(name).map(passed => Profile.of(passed.line_set, passed.points))
 }
 
+// The editor's own file is gone by now, so if the disk fails, the terminal gets the only copy.
+fn keep_draft(name: CueName, draft: Profile) {
+  as_cleanup(() => storage.save_draft(name, draft)) catch e {
+    io.print_error(draft.text())
+    fail error.other("the profile above couldn't be kept as a draft: {e}")
+  }
+}
+
 // Returns none if the editor ends with an error. What it had saved by then becomes the draft.
 fn run_editor(name: CueName, text: Str) -> Text? {
   match user.any_editor(text, storage.drafts_folder, ".txt") {
@@ -74,7 +86,10 @@ fn run_editor(name: CueName, text: Str) -> Text? {
     :no_editor => fail error.other("set VISUAL or EDITOR to name your editor")
     :failed(_) => none
     :draft_left(file, _) => {
-      storage.adopt_draft(name, file)
+      as_cleanup(() => storage.adopt_draft(name, file)) catch e {
+        fail error.other("the draft couldn't be kept ({e}), so look for it in {file.display()}")
+      }
+
       none
     }
   }

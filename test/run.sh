@@ -59,3 +59,14 @@ expect_text drafts/12.cue '# ask about the weight'
 
 expect_exit 0 env EDITOR='sh learning' "$PROGRAM" edit 12
 [ -z "$(ls -A drafts)" ]
+
+# The program is told to stop while this editor is open, as it is when a terminal closes.
+cat > interrupted <<'END'
+echo '# half done' >> "$1"
+kill -HUP "$PPID"
+exec sleep 10
+END
+cp show.json saved.json
+expect_exit 129 env EDITOR='sh interrupted' "$PROGRAM" edit 12
+cmp show.json saved.json
+expect_text drafts/12.cue '# half done'
