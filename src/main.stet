@@ -2,11 +2,31 @@
 import cli
 import io
 import sockets
+import user
 import ./cue { Cue }
 import ./listing
+import ./safety
 import ./session
 import ./show { CueName }
 import ./storage
+
+// A cue is saved only if it's safe under its line set's limits, in the rig as it was last read.
+claim before storage.save_cue(_, passed) {
+  safety.is_safe(passed.points, passed.limits)
+    and last storage.load_rig returned stage
+    and stage.has_limits(passed.line_set, passed.limits)
+}
+
+// Nothing else writes a file, apart from the editor and the functions that look after drafts.
+claim never uses files except [
+  files.read,
+  storage.save_cue,
+  storage.lock_drafts,
+  storage.save_draft,
+  storage.adopt_draft,
+  storage.remove_draft,
+  user.any_editor,
+]
 
 // Edits the flying cues in show.json, and checks them against the line sets in rig.json. Run it in
 // the folder that has those files.

@@ -14,6 +14,13 @@ import ./storage
 pub type Outcome = saved(Cue) | gave_up
 
 pub fn edit_cue(name: CueName, line_set: Text?) -> Outcome {
+  // Giving up saves nothing, and a cue that's reported as saved has been.
+  claim if succeeds and result is :gave_up { storage.save_cue never called }
+  claim if succeeds and result is :saved(passed) { storage.save_cue(name, passed) returned _ }
+
+  // A draft is only removed once its cue is in the show.
+  claim before storage.remove_draft(removed) { storage.save_cue(removed, _) returned _ }
+
   stage = storage.load_rig()
   _lock = storage.lock_drafts()
   var draft = starting_profile(name, line_set, stage)
