@@ -92,6 +92,15 @@ test "what an editor saved before it quit with an error is the draft" with scena
   })
 }
 
+test "the page says when it's a draft, and not the saved cue" with scenarios {
+  on_stage(() => {
+    _ = save_first_cue()
+    expect not run_command("EDITOR=idle edit 1").stdout.contains("DRAFT")
+    expect run_command("EDITOR=aborting edit 1").exit_code == 1
+    expect run_command("EDITOR=idle edit 1").stdout.contains("This is the DRAFT")
+  })
+}
+
 test "there's no draft if nothing was typed" with scenarios {
   on_stage(() => {
     expect run_command("EDITOR=idle edit 1 --line heavy").stderr == "Cue 1 wasn't saved.\n"

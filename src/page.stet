@@ -7,9 +7,12 @@ import ./safety { Limits, Point }
 // The notes beside the rows start after this many characters, which clears a standard row.
 const row_width = 26
 
-pub fn render(cue_name: Str, draft: Profile, checked: Review) -> Text {
+// Where the profile came from when this sitting began.
+pub type Origin = new_cue | saved_cue | earlier_draft
+
+pub fn render(cue_name: Str, origin: Origin, draft: Profile, checked: Review) -> Text {
   var page = ""
-  for comment in comments_above(cue_name, checked) {
+  for comment in comments_above(cue_name, origin, checked) {
     page.add("{marker} {comment}".trim_end() + "\n")
   }
 
@@ -25,7 +28,7 @@ pub fn render(cue_name: Str, draft: Profile, checked: Review) -> Text {
   page
 }
 
-fn comments_above(cue_name: Str, checked: Review) -> List<Text> {
+fn comments_above(cue_name: Str, origin: Origin, checked: Review) -> List<Text> {
   var comments: List<Text> = [
     "Cue {cue_name}. Close the editor to check it, and it's saved if it passes.",
     "To give up, leave its problems unchanged, or quit with an error (vim's :cq).",
@@ -33,6 +36,12 @@ fn comments_above(cue_name: Str, checked: Review) -> List<Text> {
     "Text after {marker} is rewritten. Your own # comments last until the cue is saved.",
     "",
   ]
+
+  // An operator who only came to look mustn't take an abandoned draft for the cue in the show.
+  if origin is :earlier_draft {
+    comments.push("This is the DRAFT that you left earlier, and not what's in the show.")
+    comments.push("")
+  }
 
   if checked.limits is some(limits) { comments.append(describe_limits(limits)) }
   if checked.findings.is_empty() { return comments }

@@ -2,7 +2,7 @@ import ./samples { sample_rig }
 
 fn page_for(text: Str) -> Text {
   draft = Profile.read(text)
-  render("12", draft, Review.of(draft, sample_rig()))
+  render("12", :saved_cue, draft, Review.of(draft, sample_rig()))
 }
 
 test "problems are listed above the table, by the editor's line numbers" {

@@ -4,7 +4,7 @@ import io
 import system
 import user
 import ./cue { Cue }
-import ./page
+import ./page { Origin }
 import ./profile { Profile }
 import ./review { Review }
 import ./rig { Rig }
@@ -23,8 +23,9 @@ pub fn edit_cue(name: CueName, line_set: Text?) -> Outcome {
 
   stage = storage.load_rig()
   _lock = storage.lock_drafts()
-  var draft = starting_profile(name, line_set, stage)
-  var shown = page.render(name, draft, Review.of(draft, stage))
+  (origin, first) = starting_profile(name, line_set, stage)
+  var draft = first
+  var shown = page.render(name, origin, draft, Review.of(draft, stage))
   loop {
     edited = Profile.read(run_editor(name, shown) else return :gave_up)
 
@@ -44,14 +45,14 @@ pub fn edit_cue(name: CueName, line_set: Text?) -> Outcome {
     }
 
     // The operator has seen these very problems, and has left them as they were.
-    next = page.render(name, draft, checked)
+    next = page.render(name, origin, draft, checked)
     if next == shown { return :gave_up }
     shown = next
   }
 }
 
-fn starting_profile(name: CueName, line_set: Text?, stage: Rig) -> Profile {
-  if earlier_profile(name) is some(earlier) {
+fn starting_profile(name: CueName, line_set: Text?, stage: Rig) -> (Origin, Profile) {
+  if earlier_profile(name) is some((origin, earlier)) {
     // A table that was written for one arbor mustn't be taken for another's.
     if line_set is some(chosen) and not earlier.names_line_set(chosen) {
       fail error.other(
@@ -59,7 +60,7 @@ fn starting_profile(name: CueName, line_set: Text?, stage: Rig) -> Profile {
       )
     }
 
-    return earlier
+    return (origin, earlier)
   }
 
   chosen = line_set else fail error.other("cue {name} is new, so name its line set with --line")
@@ -67,15 +68,16 @@ fn starting_profile(name: CueName, line_set: Text?, stage: Rig) -> Profile {
     fail error.other(system.unquoted_line(review.why_unusable(chosen, reason)))
   }
 
-  Profile.of(chosen, [])
+  (:new_cue, Profile.of(chosen, []))
 }
 
 // Returns the cue's draft, or else its saved version.
-fn earlier_profile(name: CueName) -> Profile? {
+fn earlier_profile(name: CueName) -> (Origin, Profile)? {
   // The show is read even if there's a draft, to report any damage before the operator starts.
   saved = storage.load_show()
-  if storage.load_draft(name) is some(draft) { return draft }
-  saved.cues.get(name).map(passed => Profile.of(passed.line_set, passed.points))
+  if storage.load_draft(name) is some(draft) { return (:earlier_draft, draft) }
+  passed = try saved.cues.get(name)
+  (:saved_cue, Profile.of(passed.line_set, passed.points))
 }
 
 // The editor's own file is gone by now, so if the disk fails, the terminal gets the only copy.
