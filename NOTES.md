@@ -24,3 +24,21 @@
 5. The show file changes only when a cue passes, and then only that cue changes. Giving up leaves
    the earlier version untouched.
 6. What I typed is still there when the editor reopens, and in the draft if I give up.
+
+## Other rules
+- A cue has at least two rows. Its times rise from row to row, and needn't start at 0.
+- Every number is whole and no more than 1,000,000,000, which keeps the arithmetic exact.
+- A move exactly at the speed limit passes, and so does a stopping margin of 0.
+- A cue that never descends has no margin, which is null in show.json.
+- Whatever passes when the editor closes normally is saved, even if it wasn't changed. That finishes
+  a draft that passes, and updates a cue's figures after the rig has changed.
+- If the editor ends with an error, or the program gets SIGHUP or SIGTERM while it's open, the cue
+  isn't saved even if it would pass. What the editor had saved becomes the draft.
+- No draft is made if nothing was typed. If the disk won't take one, the profile is printed instead.
+- The operator's own `#` comments are kept in the draft, but not in the show.
+- A cue is moved to another line set by editing its `line set:` line. A `--line` that disagrees with
+  that line is refused.
+- Only one cue at a time can be edited in a folder. A second `edit` is refused, and `list` still works.
+- A change to the rig never changes the show, so a saved cue that no longer passes stays there.
+- A name can't be blank, or have a space at either end or a control character. A line set's can't
+  have `#`. A cue's is percent-encoded in the name of its draft.
