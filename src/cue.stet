@@ -70,13 +70,13 @@ fn smallest_margin(points: [Point], limits: Limits) -> Int? {
 
   var smallest: Int? = none
   for i in 1..points.size {
+    // The claim above holds of the moves so far.
     invariant every spare: Int {
       (spare <= (smallest else spare)) == every j in 1..i { leaves(points, j, limits, spare) }
     }
 
     prove safety.is_safe_move(points[i - 1], points[i], limits)
     margin = Int(safety.stopping_margin(points[i - 1], points[i], limits) else continue)
-    prove every spare: Int { (spare <= margin) == leaves(points, i, limits, spare) }
     smallest = min(margin, smallest else margin)
   }
 

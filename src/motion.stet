@@ -46,7 +46,4 @@ pub fn Move.stopping_distance(self, rate: BrakingRate) -> i128 {
 pub proof fn more_room_is_enough(distance: Int, duration: Int, rate: Int, room: Int, more: Int) {
   require rate > 0, duration > 0, room <= more, stops_within(distance, duration, rate, room)
   claim stops_within(distance, duration, rate, more)
-
-  prove 2 * rate * duration * duration > 0
-  prove (more - room) * (2 * rate * duration * duration) >= 0
 }

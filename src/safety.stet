@@ -115,7 +115,6 @@ pub proof fn never_hits_the_bottom(points: [Point], limits: Limits, i: Int, heig
 
   from = points[i - 1]
   to = points[i]
-  prove is_safe_move(from, to, limits)
   motion.more_room_is_enough(
     from.position_mm - to.position_mm,
     to.time_ms - from.time_ms,
