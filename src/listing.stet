@@ -17,6 +17,13 @@ pub fn standing(passed: Cue, stage: Rig) -> Standing {
     stage.has_limits(passed.line_set, limits) and safety.is_safe(passed.points, limits)
   }
 
+  // A cue that's safe is never shown as failing, and is current just if its limits haven't changed.
+  claim every limits: safety.Limits {
+    if stage.has_limits(passed.line_set, limits) and safety.is_safe(passed.points, limits) {
+      result == if limits == passed.limits { :current } else { :outdated }
+    }
+  }
+
   limits = stage.limits(passed.line_set) catch _ { return :failing }
   if not safety.passes(passed.points, limits) { return :failing }
   if limits == passed.limits { :current } else { :outdated }

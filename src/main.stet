@@ -70,6 +70,14 @@ fn summary(passed: Cue) -> Text {
 }
 
 fn list_command() -> u8 {
+  // A script can trust the exit code, which is 0 just if no cue in the show fails.
+  claim if succeeds {
+    last storage.load_rig returned stage
+      and last storage.load_show returned saved
+      and (result == 0)
+        == every _, passed in saved.cues { listing.standing(passed, stage) is not :failing }
+  }
+
   stage = storage.load_rig()
   saved = storage.load_show()
   io.write_stdout(listing.render(saved, stage))

@@ -273,3 +273,24 @@ test "two commands at once act as if one ran after the other" (
     check_concurrent(first.arguments, second.arguments, reads: ["list"], busy: ["being edited"])
   })
 }
+
+test "one failing cue fails the list, and each cue has its own status" with scenarios {
+  on_stage(() => {
+    write_file("rig.json", rig_json(heavy_kg: 100))
+    expect run_command("EDITOR=overrunning edit 2 --line heavy").exit_code == 0
+    expect run_command("EDITOR=safe edit 3 --line heavy").exit_code == 0
+    _ = save_first_cue()
+
+    write_file("rig.json", rig_json())
+    expect run_command("list") == CommandResult {
+      exit_code: 1,
+      stdout: """
+        cue  line set  peak mm/s  margin mm  status
+        2    heavy          1000        350  FAILS with the rig as it is now
+        3    heavy           500        537  passes, but its figures are from before the rig changed
+        1    light          1200          -  passes
+
+        """,
+    }
+  })
+}

@@ -35,6 +35,11 @@ pub fn Rig.limits(self, name: Str) -> Limits fails Unusable {
   claim succeeds == (@line_sets.get(name) is some(set) and set.is_within_braking_table())
   claim if succeeds { @has_limits(name, result) }
 
+  // A rig is never ambiguous: no other limits fit the line set, and none do if this fails.
+  claim every limits: Limits {
+    if @has_limits(name, limits) { succeeds and result == limits }
+  }
+
   set = @line_sets.get(name) else fail Unusable.unknown
   row = set.braking.first_where(row => set.load_kg <= row.up_to_kg)
     else fail Unusable.overloaded(set.load_kg)
