@@ -5,6 +5,7 @@ import sockets
 import user
 import ./cue { Cue }
 import ./listing
+import ./profile { Profile }
 import ./safety
 import ./session
 import ./show { CueName }
@@ -15,6 +16,12 @@ claim before storage.save_cue(_, passed) {
   safety.is_safe(passed.points, passed.limits)
     and last storage.load_rig returned stage
     and stage.has_limits(passed.line_set, passed.limits)
+}
+
+// It's the cue that was in the editor when that last closed, and it closed normally.
+claim before storage.save_cue(_, passed) {
+  last user.any_editor returned :saved(text)
+    and Profile.read(text).says(passed.line_set, passed.points)
 }
 
 // Nothing else writes a file, apart from the editor and the functions that look after drafts.

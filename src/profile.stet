@@ -47,6 +47,25 @@ pub fn Profile.read(text: Str) -> Profile {
 
 pub fn Profile.text(self) -> Text { @lines.map(line => "{line}\n").join("") }
 
+// The point of each line that's a row, in the order that they were typed.
+pub spec fn points_in(lines: [Text]) -> [Point] {
+  lines.filter_map(line => if parse_line(line) is :point(point) { some(point) } else { none })
+}
+
+// The name on each line that gives a line set.
+pub spec fn line_sets_in(lines: [Text]) -> [Text] {
+  lines.filter_map(line => if parse_line(line) is :line_set(name) { some(name) } else { none })
+}
+
+pub spec fn are_readable(lines: [Text]) -> Bool {
+  every line in lines { parse_line(line) is not :unreadable(_) }
+}
+
+// Whether the profile gives just this line set and these points, and nothing else but comments.
+pub spec fn Profile.says(self, line_set: Text, points: [Point]) -> Bool {
+  are_readable(@lines) and line_sets_in(@lines) == [line_set] and points_in(@lines) == points
+}
+
 pub fn Profile.names_line_set(self, name: Str) -> Bool {
   @lines.any(line => parse_line(line) is :line_set(named) and named == name)
 }

@@ -1,6 +1,6 @@
 // Checks a profile against the rig, and puts what's wrong with it in the operator's words.
 import ./cue { Cue }
-import ./profile { Profile }
+import ./profile { Profile, are_readable, line_sets_in, points_in }
 import ./rig { Rig, Unusable }
 import ./safety { Limits, Point, Problem }
 
@@ -26,6 +26,21 @@ pub fn Review.of(draft: Profile, stage: Rig) -> Review {
       and cue.points == result.rows.map(row => row.point)
   }
 
+  // The cue is the one that was typed: no row is dropped, added or moved.
+  claim if result.cue is some(cue) { draft.says(cue.line_set, cue.points) }
+
+  // A safe profile is never refused, and one that's refused has a problem to show.
+  claim every line_set: Text, limits: Limits {
+    if draft.says(line_set, points_in(draft.lines))
+        and points_in(draft.lines).size >= 2
+        and stage.has_limits(line_set, limits)
+        and safety.is_safe(points_in(draft.lines), limits) {
+      result.cue is not none
+    }
+  }
+
+  claim result.cue is not none or not result.findings.is_empty()
+
   var contents = parse(draft)
   (line, name) = contents.line_set else return contents.refused(
     none,
@@ -37,7 +52,11 @@ pub fn Review.of(draft: Profile, stage: Rig) -> Review {
   }
 
   points = contents.rows.map(row => row.point)
+  spec was_well_formed = contents.findings.is_empty()
   for index, row in contents.rows {
+    invariant contents.findings.is_empty()
+      == (was_well_formed and safety.is_safe(points[..index], limits))
+
     for problem in safety.problems_at(points, index, limits) {
       contents.findings.push(Finding {
         line: row.line,
@@ -55,8 +74,18 @@ fn Contents.refused(self, line: Size?, message: Str) -> Review {
 }
 
 fn parse(draft: Profile) -> Contents {
+  claim result.rows.map(row => row.point) == points_in(draft.lines)
+  claim result.line_set.map(found => found.1) == line_sets_in(draft.lines).first()
+  claim result.findings.is_empty()
+    == (are_readable(draft.lines) and line_sets_in(draft.lines).size <= 1 and result.rows.size >= 2)
+
   var contents = Contents { line_set: none, rows: [], findings: [] }
   for line, text in draft.lines {
+    invariant contents.rows.map(row => row.point) == points_in(draft.lines[..line])
+    invariant contents.line_set.map(found => found.1) == line_sets_in(draft.lines[..line]).first()
+    invariant contents.findings.is_empty()
+      == (are_readable(draft.lines[..line]) and line_sets_in(draft.lines[..line]).size <= 1)
+
     match profile.parse_line(text) {
       :blank => {}
       :point(point) => contents.rows.push(Row { line, point })
