@@ -33,7 +33,16 @@ fn row(point: Point) -> Text {
   "{point.time_ms}".pad_start(11) + "{point.position_mm}".pad_start(15)
 }
 
+// What the operator typed on a line, which is none if the program wrote all of it.
+spec fn own_part(line: Str) -> Text? {
+  (own, comment) = line.cut_text("#>")
+  if comment is not none and own.is_blank() { none } else { some(own.trim_end()) }
+}
+
 pub fn Profile.read(text: Str) -> Profile {
+  // Every line is kept, in order, apart from those that have only a comment of the program's.
+  claim result.lines == text.trim_prefix("\u{feff}").lines().filter_map(line => own_part(line))
+
   var lines = List<Text>()
 
   // Some editors put a byte-order mark at the start of what they save.
@@ -70,7 +79,26 @@ pub fn Profile.names_line_set(self, name: Str) -> Bool {
   @lines.any(line => parse_line(line) is :line_set(named) and named == name)
 }
 
+// A line without its comment, or the space around it.
+spec fn content_of(line: [u8]) -> [u8] { line.cut('#').0.trim() }
+
+spec fn is_row(content: [u8], point: Point) -> Bool {
+  words = content.word_list()
+  words.size == 2
+    and parsed_int(words[0]) == point.time_ms
+    and parsed_int(words[1]) == point.position_mm
+}
+
 pub fn parse_line(line: Str) -> Line {
+  // Nothing but a comment is passed over.
+  claim (result is :blank) == content_of(line).is_empty()
+
+  // A row is two whole numbers, the time and then the position, which are taken as they're written.
+  claim every point: Point { (result == :point(point)) == is_row(content_of(line), point) }
+  claim if result is :line_set(name) {
+    content_of(line).strip_prefix("line set:") is some(rest) and name == rest.trim()
+  }
+
   content = line.cut('#').0.trim()
   if content.is_empty() { return :blank }
   if content.strip_prefix(line_set_label) is some(name) { return :line_set(name.trim()) }

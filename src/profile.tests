@@ -39,3 +39,22 @@ test "a position is a whole number in range" {
   position = each("1.5", "1,000", "0x10", "1000000001", "-99999999999999999999")
   expect parse_line("5 {position}") == :unreadable(:bad_position)
 }
+
+table Piece | text: Str {
+  line_set  | "line set: 7"
+  row       | "0 5000"
+  number    | "-20"
+  space     | " "
+  tab       | "\t"
+  newline   | "\n"
+  crlf      | "\r\n"
+  hash      | "#"
+  marker    | "#>"
+}
+
+test "dropping the program's comments never changes what a text says" (pieces: List<Piece>) {
+  text = pieces.map(piece => piece.text).join("")
+  typed = text.lines().map(line => parse_line(line)).filter(line => line is not :blank)
+  kept = Profile.read(text).lines.map(line => parse_line(line)).filter(line => line is not :blank)
+  expect kept == typed
+}

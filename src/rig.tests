@@ -1,3 +1,5 @@
+import ./profile { Profile }
+
 const example = """
   \{"line_sets": \{"7": \{
     "travel_mm": 10000, "max_speed_mm_per_s": 1500, "load_kg": 400,
@@ -45,4 +47,10 @@ test "a rig that's unclear is refused" {
     ),
   )
   expect read_with(before, after) fails json.Error { .. }
+}
+
+test "a profile can give any name that the rig allows" (name: Text) {
+  if is_line_set_name(name) {
+    expect Profile.read(Profile.of(name, []).text()).names_line_set(name)
+  }
 }
