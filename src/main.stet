@@ -24,6 +24,12 @@ claim before storage.save_cue(_, passed) {
     and Profile.read(text).says(passed.line_set, passed.points)
 }
 
+// It's saved under the name that was given to `edit`, and no run saves a second cue.
+claim before storage.save_cue(name, _) {
+  not storage.save_cue called
+    and any cli.read<Command>(_, _, _, _, _) returned :edit_cue(asked, _) { asked == name }
+}
+
 // Nothing else writes a file, apart from the editor and the functions that look after drafts.
 claim never uses files except [
   files.read,

@@ -44,6 +44,31 @@ test "the editor reopens until the cue passes, and then it's saved" with scenari
   })
 }
 
+test "saving a cue leaves the others in the file exactly as they were" with scenarios {
+  on_stage(() => {
+    expect run_command(`EDITOR=safe edit 'Act 1 "é"' --line heavy`).exit_code == 0
+    expect run_command("EDITOR=rising edit 2 --line light").exit_code == 0
+    saved = save_first_cue()
+
+    expect run_command("EDITOR=safe edit 2").exit_code == 0
+    expect read_file("show.json") != saved
+    expect run_command("EDITOR=rising edit 2").exit_code == 0
+    expect read_file("show.json") == saved
+  })
+}
+
+test "a show that a save would lose part of is refused" with scenarios {
+  (before, after) = each((`"2": {`, `"1": {`), (`"line_set"`, `"note": "mine", "line_set"`))
+  on_stage(() => {
+    _ = save_first_cue()
+    expect run_command("EDITOR=safe edit 2 --line heavy").exit_code == 0
+    by_hand = (read_file("show.json") else panic("the show wasn't saved")).replace(before, after)
+    write_file("show.json", by_hand)
+    expect run_command("EDITOR=safe edit 3 --line heavy").exit_code == 2
+    expect read_file("show.json") == by_hand
+  })
+}
+
 test "a saved cue opens with its table" with scenarios {
   on_stage(() => {
     saved = save_first_cue()

@@ -12,19 +12,47 @@ const show_file: Path = "show.json"
 pub const drafts_folder: Path = "drafts"
 
 pub fn load_rig() -> Rig {
+  claim if succeeds {
+    any io.read(path, _) returned contents {
+      path.bytes == rig_file.bytes and json.means_strictly(json.unmarked(contents), result)
+    }
+  }
+
   json.decode_strict<Rig>(io.read(rig_file)) catch json.Error(e) {
     fail error.other("rig.json: {e}")
   }
 }
 
 pub fn load_show() -> Show {
+  // A file that can't be read is never taken for an empty show.
+  claim before io.read(path, _) { path.bytes == show_file.bytes }
+  claim if succeeds {
+    (any io.read(_, _) returned contents { show.is_in_file(result, contents) })
+      or (io.read failed io.Error { reason: :missing, .. } and result.cues.is_empty())
+  }
+
   contents = io.read(show_file) catch io.Error { reason: :missing, .. } { return read_show(none) }
   read_show(contents)
 }
 
 // This reads the show again, to keep what else has changed in it while the editor was open.
 pub fn save_cue(name: CueName, passed: Cue) {
+  // It writes the show file and no other, and doesn't succeed unless that's been done.
+  claim never uses files except [io.update]
+  claim before io.update(path) { path.bytes == show_file.bytes }
+  claim io.update.calls.size <= 1
+  claim if succeeds { io.update returned _ }
+
   io.update(show_file, contents => {
+    // The new file has this cue under this name, and every other cue as it was in the old one.
+    claim if succeeds {
+      any was: Show, now: Show {
+        show.is_in_file(was, contents)
+          and show.is_in_file(now, result)
+          and show.has_only_changed(was, now, name, passed)
+      }
+    }
+
     var saved = read_show(contents)
     saved.put(name, passed)
     saved.file_text().into_bytes()
