@@ -34,6 +34,8 @@
   a draft that passes, and updates a cue's figures after the rig has changed.
 - If the editor ends with an error, or the program gets SIGHUP or SIGTERM while it's open, the cue
   isn't saved even if it would pass. What the editor had saved becomes the draft.
+- If the program is killed while the editor is open, what the editor had saved waits in
+  drafts/CUE.tmp/, and becomes the draft when that cue is next edited. An empty file doesn't.
 - No draft is made if nothing was typed. If the disk won't take one, the profile is printed instead.
 - The operator's own `#` comments are kept in the draft, but not in the show.
 - A cue is moved to another line set by editing its `line set:` line. A `--line` that disagrees with

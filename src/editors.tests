@@ -12,8 +12,10 @@ type Editor =
   | overrunning  // types a descent that overruns, and then leaves it
   | learning     // types that descent, and slows it once the page says why
   | idle         // prints the page, and changes nothing
+  | looking      // prints the page, and quits with an error
   | broken       // fails without saving
   | aborting     // saves a cue that would pass, and then quits with an error
+  | staring      // changes nothing for a minute
   | slow         // takes a minute to type the safe descent
 
 // Acts on the file that the program has opened, and returns the editor's exit code.
@@ -33,13 +35,14 @@ fn edit_file(editor: Editor, file: Path) -> u8 {
       io.save(file, page.replace("5000 600", "10000 600"))
     }
     :learning => io.save(file, overrunning)
-    :idle => Console.print(page)
+    :idle | :looking => Console.print(page)
     :broken => {}
+    :staring => if tasks.sleep(1m) is not :woke { return 1 }
     :slow => {
       io.save(file, safe)
       if tasks.sleep(1m) is not :woke { return 1 }
     }
   }
 
-  if editor is :broken | :aborting { 1 } else { 0 }
+  if editor is :looking | :broken | :aborting { 1 } else { 0 }
 }

@@ -36,8 +36,11 @@ claim never uses files except [
   storage.save_cue,
   storage.lock_drafts,
   storage.save_draft,
-  storage.adopt_draft,
   storage.remove_draft,
+  storage.make_editor_folder,
+  storage.tidy_editor_folder,
+  storage.adopt_page,
+  storage.remove_page,
   user.any_editor,
 ]
 

@@ -1,9 +1,10 @@
 // These tests run the real main on a simulated machine.
+import io
 import tasks
 import unix
 import server/scenarios {
-  CommandResult, check_all_or_nothing, check_concurrent, read_file, run_command, start_command,
-  write_file,
+  CommandResult, check_all_or_nothing, check_concurrent, main_host, read_file, run_command,
+  start_command, write_file,
 }
 import ./editors
 import ./samples { rig_json }
@@ -260,6 +261,96 @@ test "a signal while the editor is open keeps the draft, and leaves the show alo
     process.signal(signal)
     expect process.wait_for_exit(10s) == exit_code
     expect read_file("drafts/1.cue") == editors.safe
+    expect read_file("show.json") == saved
+  })
+}
+
+// Starts a command whose editor stays open, and kills it.
+fn kill_while_editing(arguments: Str) {
+  process = start_command(arguments)
+  _ = tasks.sleep(10s)
+  process.signal(:kill)
+  expect process.wait_for_exit(10s) == 137
+}
+
+// Returns the page that a cue opens with, and gives up.
+fn look_at(cue: Str) -> Text { run_command("EDITOR=looking edit {cue}").stdout }
+
+// This is how the page shows the last row of `editors.safe`.
+const safe_row = "10000 600                   #> down 500 mm/s"
+
+fn in_drafts() -> List<Text> { main_host().run_function(() => io.list_names("drafts")) }
+
+test "after a kill, what the editor had saved is the cue's draft" with scenarios {
+  has_draft = each(false, true)
+  on_stage(() => {
+    saved = save_first_cue()
+    if has_draft {
+      expect run_command("EDITOR=overrunning edit 1").exit_code == 1
+    }
+
+    kill_while_editing("EDITOR=slow edit 1")
+
+    page = look_at("1")
+    expect page.contains("This is the DRAFT") and page.contains(safe_row)
+    expect read_file("drafts/1.cue") == editors.safe
+    expect read_file("show.json") == saved
+    expect in_drafts() == ["1.cue"]
+  })
+}
+
+test "after a power cut, what the editor had saved is the cue's draft" with scenarios {
+  on_stage(() => {
+    _ = start_command("EDITOR=slow edit 1 --line heavy")
+    _ = tasks.sleep(10s)
+    scenarios.power_loss()
+    expect look_at("1").contains(safe_row)
+    expect read_file("show.json") is none
+  })
+}
+
+test "a killed sitting's typing goes to no other cue" with scenarios {
+  on_stage(() => {
+    kill_while_editing("EDITOR=slow edit 1 --line heavy")
+    expect not look_at("2 --line heavy").contains(safe_row)
+    expect look_at("1").contains(safe_row)
+  })
+}
+
+test "a kill makes no draft if nothing was typed, and keeps one that was there" with scenarios {
+  on_stage(() => {
+    kill_while_editing("EDITOR=staring edit 1 --line heavy")
+    _ = save_first_cue()
+    kill_while_editing("EDITOR=staring edit 1")
+    expect not look_at("1").contains("DRAFT")
+    expect in_drafts() == []
+
+    expect run_command("EDITOR=overrunning edit 1").exit_code == 1
+    kill_while_editing("EDITOR=staring edit 1")
+    _ = look_at("1")
+    expect read_file("drafts/1.cue") == editors.overrunning
+  })
+}
+
+test "neither an empty page nor an editor's own file replaces a draft" with scenarios {
+  on_stage(() => {
+    expect run_command("EDITOR=overrunning edit 1 --line heavy").exit_code == 1
+    write_file("drafts/1.tmp/page.txt", "")
+    own_files = [".page.txt.swp", ".#page.txt", "page.txt~"]
+    for file in own_files { write_file("drafts/1.tmp/{file}", "the editor's") }
+
+    _ = look_at("1")
+    expect read_file("drafts/1.cue") == editors.overrunning
+    expect own_files.all(file => read_file("drafts/1.tmp/{file}") == "the editor's")
+  })
+}
+
+test "whatever fails as a killed sitting's typing is recovered, it isn't lost" with scenarios {
+  on_stage(() => {
+    saved = save_first_cue()
+    kill_while_editing("EDITOR=slow edit 1")
+    simulate(() => { _ = run_command("EDITOR=broken edit 1") })
+    expect look_at("1").contains(safe_row)
     expect read_file("show.json") == saved
   })
 }

@@ -79,6 +79,14 @@ pub fn Profile.names_line_set(self, name: Str) -> Bool {
   @lines.any(line => parse_line(line) is :line_set(named) and named == name)
 }
 
+// Whether this differs from what the editor opened with, which for a new cue is an empty table.
+pub fn Profile.has_typing_since(self, earlier: Profile?) -> Bool {
+  // An editor that's killed as it saves may leave an empty file.
+  if @lines.is_empty() { return false }
+  if earlier is some(opened) { return self != opened }
+  not (parse_line(@lines[0]) is :line_set(name) and self == Profile.of(name, []))
+}
+
 // A line without its comment, or the space around it.
 spec fn content_of(line: [u8]) -> [u8] { line.cut('#').0.trim() }
 

@@ -23,7 +23,20 @@ pub fn edit_cue(name: CueName, line_set: Text?) -> Outcome {
 
   stage = storage.load_rig()
   _lock = storage.lock_drafts()
+  recover_draft(name)
   (origin, first) = starting_profile(name, line_set, stage)
+
+  storage.make_editor_folder(name)
+  outcome = edit_until_done(name, origin, first, stage) catch e {
+    tidy_up(name)
+    fail e
+  }
+
+  tidy_up(name)
+  outcome
+}
+
+fn edit_until_done(name: CueName, origin: Origin, first: Profile, stage: Rig) -> Outcome {
   var draft = first
   var shown = page.render(name, origin, draft, Review.of(draft, stage))
   loop {
@@ -48,6 +61,23 @@ pub fn edit_cue(name: CueName, line_set: Text?) -> Outcome {
     next = page.render(name, origin, draft, checked)
     if next == shown { return :gave_up }
     shown = next
+  }
+}
+
+// A folder that's left over does no harm, so a failure here mustn't hide how the sitting ended.
+fn tidy_up(name: CueName) {
+  as_cleanup(() => storage.tidy_editor_folder(name)) catch _ {}
+}
+
+// If the cue's last sitting was killed, what its editor had saved becomes the draft.
+fn recover_draft(name: CueName) {
+  for left in storage.left_pages(name) {
+    earlier = earlier_profile(name).map(found => found.1)
+    if storage.load_page(name, left).has_typing_since(earlier) {
+      storage.adopt_page(name, left)
+    } else {
+      storage.remove_page(name, left)
+    }
   }
 }
 
@@ -90,12 +120,13 @@ fn keep_draft(name: CueName, draft: Profile) {
 
 // Returns none if the editor ends with an error. What it had saved by then becomes the draft.
 fn run_editor(name: CueName, text: Str) -> Text? {
-  match user.any_editor(text, storage.drafts_folder, ".txt") {
+  match user.any_editor(text, storage.editor_folder(name), storage.page_extension) {
     :saved(edited) => edited
     :no_editor => fail error.other("set VISUAL or EDITOR to name your editor")
     :failed(_) => none
     :draft_left(file, _) => {
-      as_cleanup(() => storage.adopt_draft(name, file)) catch e {
+      left = file.name() else panic("the editor was given a file")
+      as_cleanup(() => storage.adopt_page(name, "{left}")) catch e {
         fail error.other("the draft couldn't be kept ({e}), so look for it in {file.display()}")
       }
 

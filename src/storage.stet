@@ -1,5 +1,6 @@
 // The files in a production's folder. No other module reads or writes any.
 import error
+import file_changes
 import io
 import json
 import ./cue { Cue }
@@ -9,7 +10,8 @@ import ./show { CueName, Show }
 
 const rig_file: Path = "rig.json"
 const show_file: Path = "show.json"
-pub const drafts_folder: Path = "drafts"
+const drafts_folder: Path = "drafts"
+pub const page_extension: Literal = ".txt"
 
 pub fn load_rig() -> Rig {
   claim if succeeds {
@@ -81,7 +83,38 @@ pub fn load_draft(name: CueName) -> Profile? {
 
 pub fn save_draft(name: CueName, draft: Profile) { io.save(draft_file(name), draft.text()) }
 
-// Makes a draft of the file that an editor has left behind.
-pub fn adopt_draft(name: CueName, left: Path) { io.rename(left, draft_file(name)) }
-
 pub fn remove_draft(name: CueName) { io.remove(draft_file(name)) }
+
+// The page that's open in the editor has a random name. So each cue has a folder for it, which says
+// whose it was if the program is killed.
+pub fn editor_folder(name: CueName) -> Path { "{drafts_folder}/{name.percent_encode()}.tmp" }
+
+fn page_file(name: CueName, page: Str) -> Path { "{editor_folder(name)}/{page}" }
+
+pub fn make_editor_folder(name: CueName) { io.make_folders(editor_folder(name)) }
+
+// The folder stays if it has a page in it, or a file of the editor's own, such as vim's swap file.
+pub fn tidy_editor_folder(name: CueName) {
+  _ = file_changes.remove_temps(editor_folder(name))
+  _ = io.remove_folder_if_empty(editor_folder(name))
+}
+
+// Returns the names of the pages that are still in the cue's folder, oldest first.
+pub fn left_pages(name: CueName) -> List<Text> {
+  entries = io.list(editor_folder(name)) catch io.Error { reason: :missing, .. } { return [] }
+
+  // An editor's hidden files may be named after the page, as Emacs's lock is.
+  entries
+    .filter(entry => entry.name.ends_with(page_extension) and not entry.name.starts_with("."))
+    .sorted_by(entry => entry.stat.modified)
+    .map(entry => entry.name)
+}
+
+pub fn load_page(name: CueName, page: Str) -> Profile {
+  Profile.read(io.read(page_file(name, page)).utf8_lossy())
+}
+
+// Makes a draft of a page that an editor has left behind.
+pub fn adopt_page(name: CueName, page: Str) { io.rename(page_file(name, page), draft_file(name)) }
+
+pub fn remove_page(name: CueName, page: Str) { io.remove(page_file(name, page)) }

@@ -70,3 +70,14 @@ cp show.json saved.json
 expect_exit 129 env EDITOR='sh interrupted' "$PROGRAM" edit 12
 cmp show.json saved.json
 expect_text drafts/12.cue '# half done'
+
+# The program is killed while this one is open, so the next sitting has to find what it had saved.
+cat > killed <<'END'
+echo '# nearly there' >> "$1"
+kill -KILL "$PPID"
+END
+expect_exit 137 env EDITOR='sh killed' "$PROGRAM" edit 12
+expect_exit 1 env EDITOR=false "$PROGRAM" edit 12
+cmp show.json saved.json
+expect_text drafts/12.cue '# nearly there'
+[ "$(ls -A drafts)" = 12.cue ]
