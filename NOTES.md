@@ -34,6 +34,8 @@
   a draft that passes, and updates a cue's figures after the rig has changed.
 - If the editor ends with an error, or the program gets SIGHUP or SIGTERM while it's open, the cue
   isn't saved even if it would pass. What the editor had saved becomes the draft.
+- While the editor is open, Ctrl-C and Ctrl-\ are the editor's. If one ends it, that's an error like
+  any other, and if it carries on, so does the sitting.
 - If the program is killed while the editor is open, what the editor had saved waits in
   drafts/CUE.tmp/, and becomes the draft when that cue is next edited. An empty file doesn't.
 - No draft is made if nothing was typed. If the disk won't take one, the profile is printed instead.

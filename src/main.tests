@@ -1,5 +1,6 @@
 // These tests run the real main on a simulated machine.
 import io
+import sim
 import tasks
 import unix
 import server/scenarios {
@@ -265,6 +266,36 @@ test "a signal while the editor is open keeps the draft, and leaves the show alo
   })
 }
 
+test "Ctrl-C is the editor's, and a cue is still saved if the editor carries on" with scenarios {
+  signal = each<unix.SignalKind>(:int, :quit)
+  on_stage(() => {
+    process = start_command("EDITOR=slow edit 1 --line heavy")
+    _ = tasks.sleep(10s)
+    process.signal(signal)
+    expect process.wait_for_exit(10s) is none
+    expect read_file("show.json") is none
+    expect process.wait_for_exit(10m) == 0
+  })
+}
+
+test "no signal that can be caught loses the typing, whenever it comes" with scenarios {
+  signal = each<unix.SignalKind>(:int, :quit, :hup, :term)
+  operation = each(1..=100)
+  on_stage(() => {
+    process = start_command("EDITOR=slow edit 1 --line heavy")
+    _ = tasks.sleep(10s)
+    (_, signaled) = sim.pause_at_file_operation(
+      operation,
+      1m,
+      () => process.wait_for_exit(10m),
+      _ => process.signal(signal),
+    )
+
+    if operation == 100 { expect signaled is none }  // So no operation was left out.
+    expect look_at("1 --line heavy").contains(safe_row)
+  })
+}
+
 // Starts a command whose editor stays open, and kills it.
 fn kill_while_editing(arguments: Str) {
   process = start_command(arguments)
@@ -276,8 +307,8 @@ fn kill_while_editing(arguments: Str) {
 // Returns the page that a cue opens with, and gives up.
 fn look_at(cue: Str) -> Text { run_command("EDITOR=looking edit {cue}").stdout }
 
-// This is how the page shows the last row of `editors.safe`.
-const safe_row = "10000 600                   #> down 500 mm/s"
+// This is the page's note on the last row of `editors.safe`.
+const safe_row = "#> down 500 mm/s, stopping margin 350 mm"
 
 fn in_drafts() -> List<Text> { main_host().run_function(() => io.list_names("drafts")) }
 

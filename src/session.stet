@@ -1,6 +1,7 @@
 // One sitting at the editor, which lasts until the cue passes or the operator gives up.
 import error
 import io
+import sockets
 import system
 import user
 import ./cue { Cue }
@@ -40,11 +41,8 @@ fn edit_until_done(name: CueName, origin: Origin, first: Profile, stage: Rig) ->
   var draft = first
   var shown = page.render(name, origin, draft, Review.of(draft, stage))
   loop {
-    edited = Profile.read(run_editor(name, shown) else return :gave_up)
-
     // The draft is saved first, so that nothing that goes wrong from here on loses the typing.
-    if edited != draft { keep_draft(name, edited) }
-    draft = edited
+    draft = edit_draft(name, shown, draft) else return :gave_up
 
     // The rig is read again, since the arbor may have been reloaded while the editor was open.
     checked = Review.of(draft, storage.load_rig())
@@ -108,6 +106,16 @@ fn earlier_profile(name: CueName) -> (Origin, Profile)? {
   if storage.load_draft(name) is some(draft) { return (:earlier_draft, draft) }
   passed = try saved.cues.get(name)
   (:saved_cue, Profile.of(passed.line_set, passed.points))
+}
+
+// Opens the editor once, and keeps what was typed. Returns none if the editor ends with an error.
+fn edit_draft(name: CueName, shown: Str, draft: Profile) -> Profile? {
+  // Ctrl-C is the editor's. One that comes just after it has closed mustn't lose the typing.
+  sockets.ignore_signals([:int, :quit], () => {
+    edited = Profile.read(try run_editor(name, shown))
+    if edited != draft { keep_draft(name, edited) }
+    some(edited)
+  })
 }
 
 // The editor's own file is gone by now, so if the disk fails, the terminal gets the only copy.

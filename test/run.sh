@@ -19,6 +19,9 @@ expect_text() {
   grep -qF -- "$2" "$1" || { echo "expected '$2' in $1, but got: $(cat "$1")"; exit 1; }
 }
 
+# Runs a command as a terminal's shell does, in a process group of its own that can be interrupted.
+in_own_group() { perl -e 'setpgrp; $SIG{INT} = "DEFAULT"; exec @ARGV' "$@"; }
+
 cat > rig.json <<'END'
 {"line_sets": {"7": {
   "travel_mm": 10000, "max_speed_mm_per_s": 1500, "load_kg": 400,
@@ -81,3 +84,17 @@ expect_exit 1 env EDITOR=false "$PROGRAM" edit 12
 cmp show.json saved.json
 expect_text drafts/12.cue '# nearly there'
 [ "$(ls -A drafts)" = 12.cue ]
+
+# Ctrl-C goes to every process in the terminal's group. Here it ends the editor, after a cue that
+# would pass has been typed.
+cat > ctrl_c <<'END'
+printf 'line set: 7\n0 100\n1000 200\n' > "$1"
+kill -INT 0
+END
+expect_exit 1 in_own_group env EDITOR='exec sh ctrl_c' "$PROGRAM" edit 12
+cmp show.json saved.json
+expect_text drafts/12.cue '1000 200'
+
+# An editor that carries on after Ctrl-C can still finish the cue.
+expect_exit 0 in_own_group env EDITOR='trap "" INT; sh ctrl_c' "$PROGRAM" edit 12
+expect_text out 'peak speed 100 mm/s'
