@@ -1,5 +1,6 @@
 // The command line, and what each command prints.
 import cli
+import file_changes
 import io
 import sockets
 import user
@@ -9,7 +10,7 @@ import ./profile { Profile }
 import ./safety
 import ./session
 import ./show { CueName }
-import ./storage
+import ./storage { is_in_drafts }
 
 // A cue is saved only if it's safe under its line set's limits, in the rig as it was last read.
 claim before storage.save_cue(_, passed) {
@@ -30,19 +31,29 @@ claim before storage.save_cue(name, _) {
     and any cli.read<Command>(_, _, _, _, _) returned :edit_cue(asked, _) { asked == name }
 }
 
-// Nothing else writes a file, apart from the editor and the functions that look after drafts.
+// These are the only ways in which a file changes, and only `save_cue` reaches outside drafts/.
 claim never uses files except [
   files.read,
   storage.save_cue,
-  storage.lock_drafts,
-  storage.save_draft,
-  storage.remove_draft,
-  storage.make_editor_folder,
-  storage.tidy_editor_folder,
-  storage.adopt_page,
-  storage.remove_page,
+  io.save,
+  io.rename,
+  io.remove,
+  io.make_folders,
+  io.remove_folder_if_empty,
+  io.lock,
+  file_changes.remove_temps,
   user.any_editor,
 ]
+
+claim before io.save(path) { is_in_drafts(path) } except [user.any_editor]
+claim before io.rename(from, to) { is_in_drafts(from) and is_in_drafts(to) }
+claim before io.remove(path) { is_in_drafts(path) } except [user.any_editor]
+claim before io.make_folders(path) { is_in_drafts(path) }
+claim before io.remove_folder_if_empty(path) { is_in_drafts(path) }
+claim before io.lock(path) { is_in_drafts(path) }
+claim before file_changes.remove_temps(path) { is_in_drafts(path) }
+claim before user.any_editor(_, folder) { is_in_drafts(folder) }
+claim never uses programs except [user.any_editor]
 
 // Edits the flying cues in show.json, and checks them against the line sets in rig.json. Run it in
 // the folder that has those files.

@@ -1,4 +1,5 @@
 // These tests run the real main on a simulated machine.
+import file_details
 import io
 import sim
 import tasks
@@ -139,6 +140,16 @@ test "a cue's name can't lead its draft out of the folder" with scenarios {
   on_stage(() => {
     expect run_command("EDITOR=overrunning edit '../Act 1' --line heavy").exit_code == 1
     expect read_file("drafts/..%2FAct%201.cue") == editors.overrunning
+  })
+}
+
+test "a link in the drafts folder can't lead a write to the show" with scenarios {
+  (link, target) = each<(Str, Path)>(("1.cue", "../show.json"), ("1.tmp", ".."))
+  on_stage(() => {
+    saved = save_first_cue()
+    main_host().run_function(() => file_details.make_symlink(target, "drafts/{link}"))
+    expect run_command("EDITOR=overrunning edit 1").exit_code == 2
+    expect read_file("show.json") == saved
   })
 }
 

@@ -13,6 +13,16 @@ const show_file: Path = "show.json"
 const drafts_folder: Path = "drafts"
 pub const page_extension: Literal = ".txt"
 
+// Whatever follows the marker /./ in a path has to stay inside the folder before it. A path that
+// isn't valid names no file at all.
+pub spec fn is_in_drafts(path: Path) -> Bool {
+  opaque
+  path.bytes == "drafts"
+    or path.bytes == "drafts/"
+    or path.bytes.starts_with("drafts/./")
+    or not path.is_valid()
+}
+
 pub fn load_rig() -> Rig {
   claim if succeeds {
     any io.read(path, _) returned contents {
@@ -74,7 +84,11 @@ pub fn lock_drafts() -> io.Lock {
 }
 
 // The name is encoded, since a cue's may have a slash in it.
-pub fn draft_file(name: CueName) -> Path { "{drafts_folder}/{name.percent_encode()}.cue" }
+pub fn draft_file(name: CueName) -> Path {
+  claim is_in_drafts(result)
+
+  "{drafts_folder}/{name.percent_encode()}.cue"
+}
 
 pub fn load_draft(name: CueName) -> Profile? {
   contents = io.read(draft_file(name)) catch io.Error { reason: :missing, .. } { return none }
@@ -87,9 +101,17 @@ pub fn remove_draft(name: CueName) { io.remove(draft_file(name)) }
 
 // The page that's open in the editor has a random name. So each cue has a folder for it, which says
 // whose it was if the program is killed.
-pub fn editor_folder(name: CueName) -> Path { "{drafts_folder}/{name.percent_encode()}.tmp" }
+pub fn editor_folder(name: CueName) -> Path {
+  claim is_in_drafts(result)
 
-fn page_file(name: CueName, page: Str) -> Path { "{editor_folder(name)}/{page}" }
+  "{drafts_folder}/{name.percent_encode()}.tmp"
+}
+
+fn page_file(name: CueName, page: Str) -> Path {
+  claim is_in_drafts(result)
+
+  "{drafts_folder}/{name.percent_encode()}.tmp/{page}"
+}
 
 pub fn make_editor_folder(name: CueName) { io.make_folders(editor_folder(name)) }
 
