@@ -31,6 +31,11 @@ claim before storage.save_cue(name, _) {
     and any cli.read<Command>(_, _, _, _, _) returned :edit_cue(asked, _) { asked == name }
 }
 
+// The rig is read again after the editor closes, since a load may have changed while it was open.
+claim before storage.save_cue {
+  after user.any_editor returned _ { storage.load_rig returned _ }
+}
+
 // These are the only ways in which a file changes, and only `save_cue` reaches outside drafts/.
 claim never uses files except [
   files.read,

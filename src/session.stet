@@ -19,8 +19,18 @@ pub fn edit_cue(name: CueName, line_set: Text?) -> Outcome {
   claim if succeeds and result is :gave_up { storage.save_cue never called }
   claim if succeeds and result is :saved(passed) { storage.save_cue(name, passed) returned _ }
 
+  // A cue that passes is never given up on, unless its editor ended with an error.
+  claim if succeeds and result is :gave_up {
+    last user.any_editor returned closed
+      and if closed is :saved(text) {
+        last storage.load_rig returned stage_now
+          and Review.of(Profile.read(text), stage_now).cue is none
+      }
+  }
+
   // A draft is only removed once its cue is in the show.
   claim before storage.remove_draft(removed) { storage.save_cue(removed, _) returned _ }
+  claim never uses io.remove except [storage.remove_draft, storage.remove_page, user.any_editor]
 
   stage = storage.load_rig()
   _lock = storage.lock_drafts()
@@ -110,6 +120,13 @@ fn earlier_profile(name: CueName) -> (Origin, Profile)? {
 
 // Opens the editor once, and keeps what was typed. Returns none if the editor ends with an error.
 fn edit_draft(name: CueName, shown: Str, draft: Profile) -> Profile? {
+  // What comes back is what the editor saved, and any change is in the cue's draft by then.
+  claim if succeeds and result is some(kept) {
+    last user.any_editor returned :saved(text)
+      and kept == Profile.read(text)
+      and (kept == draft or storage.save_draft(name, kept) returned _)
+  }
+
   // Ctrl-C is the editor's. One that comes just after it has closed mustn't lose the typing.
   sockets.ignore_signals([:int, :quit], () => {
     edited = Profile.read(try run_editor(name, shown))
