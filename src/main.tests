@@ -415,6 +415,71 @@ test "whatever fails, the show has the old cue or the new one" with scenarios {
   })
 }
 
+test "whatever fails as a cue is given up, its draft is the old one or the new" with scenarios {
+  on_stage(() => {
+    saved = save_first_cue()
+    expect run_command("EDITOR=aborting edit 1").exit_code == 1
+    simulate(() => { _ = run_command("EDITOR=overrunning edit 1") })
+    _ = look_at("1")
+    expect read_file("drafts/1.cue") == editors.safe
+      or read_file("drafts/1.cue") == editors.overrunning
+    expect read_file("show.json") == saved
+  })
+}
+
+table Typing  | text: Str           | listed: Str? {
+  safe        | editors.safe        | "heavy 500 350 passes"
+  rising      | editors.rising      | "light 1200 - passes"
+  overrunning | editors.overrunning | none
+}
+
+// Aborted and killed sittings both type the safe descent. An untouched one closes normally.
+type Sitting = typed(Typing) | aborted | killed | untouched
+type ModelCue = a | b
+type Sittings = List<(ModelCue, Sitting)> where it.size <= 8
+
+test "any run of sittings leaves the show and the drafts as a model does" (sittings: Sittings)
+    with scenarios {
+  on_stage(() => {
+    var saved = Map<ModelCue, Typing>(), drafts = Map<ModelCue, Typing>()
+    for (cue, sitting) in sittings {
+      earlier = drafts.get(cue) else saved.get(cue)
+      command = "edit {cue.name}{if earlier is none { " --line heavy" } else { "" }}"
+      match sitting {
+        :typed(typing) => {
+          _ = run_command("EDITOR={typing.name} {command}")
+          drafts[cue] = typing
+        }
+        :aborted => {
+          _ = run_command("EDITOR=aborting {command}")
+          drafts[cue] = :safe
+        }
+        :killed => {
+          kill_while_editing("EDITOR=slow {command}")
+          drafts[cue] = :safe
+        }
+        :untouched => _ = run_command("EDITOR=idle {command}")
+      }
+
+      if sitting is :typed(_) | :untouched
+          and drafts.get(cue) is some(draft)
+          and draft.listed is not none {
+        saved[cue] = draft
+        _ = drafts.swap_remove(cue)
+      }
+
+      rows = run_command("list").stdout.lines()[1..].map(row => row.words().list().join(" "))
+      expect rows == saved.map((name, typing) => "{name.name} {typing.listed else "refused"}")
+    }
+
+    // Looking at a cue recovers what a kill has left.
+    for cue in ModelCue.all {
+      _ = look_at(cue.name)
+      expect read_file("drafts/{cue.name}.cue") == drafts.get(cue).map(typing => "{typing.text}")
+    }
+  })
+}
+
 table Concurrent  | arguments: Str {
   first_cue       | "EDITOR=safe edit 1"
   first_cue_again | "EDITOR=rising edit 1"
