@@ -103,8 +103,12 @@ pub fn parse_line(line: Str) -> Line {
 
   // A row is two whole numbers, the time and then the position, which are taken as they're written.
   claim every point: Point { (result == :point(point)) == is_row(content_of(line), point) }
-  claim if result is :line_set(name) {
-    content_of(line).strip_prefix("line set:") is some(rest) and name == rest.trim()
+
+  // A line gives a line set just if it has that label, and the name is all that follows.
+  claim if content_of(line).strip_prefix("line set:") is some(rest) {
+    result is :line_set(name) and name == rest.trim()
+  } else {
+    result is not :line_set(_)
   }
 
   content = line.cut('#').0.trim()

@@ -32,6 +32,9 @@ pub fn edit_cue(name: CueName, line_set: Text?) -> Outcome {
   claim before storage.remove_draft(removed) { storage.save_cue(removed, _) returned _ }
   claim never uses io.remove except [storage.remove_draft, storage.remove_page, user.any_editor]
 
+  // The editor is only opened in the way that keeps the typing.
+  claim never uses user.any_editor except [edit_draft]
+
   stage = storage.load_rig()
   _lock = storage.lock_drafts()
   recover_draft(name)
