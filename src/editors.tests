@@ -27,8 +27,11 @@ pub fn play() -> u8 {
 
 fn edit_file(editor: Editor, file: Path) -> u8 {
   page = io.read_text(file)
+
+  // Those that type the safe descent leave TYPED in the file instead, if it's set.
+  typed = Env.get("TYPED").map(text => "{text}") else safe
   match editor {
-    :safe | :aborting => io.save(file, safe)
+    :safe | :aborting => io.save(file, typed)
     :rising => io.save(file, rising)
     :overrunning => io.save(file, overrunning)
     :learning if page.contains("takes 1000 mm to stop") => {
@@ -39,7 +42,7 @@ fn edit_file(editor: Editor, file: Path) -> u8 {
     :broken => {}
     :staring => if tasks.sleep(1m) is not :woke { return 1 }
     :slow => {
-      io.save(file, safe)
+      io.save(file, typed)
       if tasks.sleep(1m) is not :woke { return 1 }
     }
   }

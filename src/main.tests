@@ -120,6 +120,28 @@ test "what an editor saved before it quit with an error is the draft" with scena
   })
 }
 
+test "an emptied page doesn't wipe the draft, however the sitting ends" with scenarios {
+  left = each("", "\n \n", "#> Cue 1. Close the ed")
+  (editor, signal) = each<(Str, unix.SignalKind?)>(
+    ("safe", none),
+    ("aborting", none),
+    ("slow", :hup),
+    ("slow", :kill),
+  )
+
+  on_stage(() => {
+    expect run_command("EDITOR=overrunning edit 1 --line heavy").exit_code == 1
+    process = start_command("TYPED='{left}' EDITOR={editor} edit 1")
+    _ = tasks.sleep(10s)
+    if signal is some(kind) { process.signal(kind) }
+    expect process.wait_for_exit(10s) is not none
+
+    _ = look_at("1")
+    expect read_file("drafts/1.cue") == editors.overrunning
+    expect in_drafts() == ["1.cue"]
+  })
+}
+
 test "the page says when it's a draft, and not the saved cue" with scenarios {
   on_stage(() => {
     _ = save_first_cue()
