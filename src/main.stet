@@ -60,6 +60,15 @@ claim before file_changes.remove_temps(path) { is_in_drafts(path) }
 claim before user.any_editor(_, folder) { is_in_drafts(folder) }
 claim never uses programs except [user.any_editor]
 
+// A draft is only ever replaced by a profile that has something in it.
+claim never uses io.save except [storage.save_draft, storage.save_cue, user.any_editor]
+claim never uses io.rename except [storage.adopt_page, user.any_editor]
+claim before storage.save_draft(_, kept) { not kept.is_blank() }
+
+claim before storage.adopt_page(name, page) {
+  last storage.load_page(name, page) returned kept and not kept.is_blank()
+}
+
 // Edits the flying cues in show.json, and checks them against the line sets in rig.json. Run it in
 // the folder that has those files.
 type Command =

@@ -56,6 +56,8 @@ pub fn Profile.read(text: Str) -> Profile {
 
 pub fn Profile.text(self) -> Text { @lines.map(line => "{line}\n").join("") }
 
+pub fn Profile.is_blank(self) -> Bool { @lines.all(line => line.is_blank()) }
+
 // The point of each line that's a row, in the order that they were typed.
 pub spec fn points_in(lines: [Text]) -> [Point] {
   lines.filter_map(line => if parse_line(line) is :point(point) { some(point) } else { none })
