@@ -83,8 +83,8 @@ pub fn Profile.names_line_set(self, name: Str) -> Bool {
 
 // Whether this differs from what the editor opened with, which for a new cue is an empty table.
 pub fn Profile.has_typing_since(self, earlier: Profile?) -> Bool {
-  // An editor that's killed as it saves may leave an empty file.
-  if @lines.is_empty() { return false }
+  // An editor that's killed as it saves, or meets a full disk, may leave an empty file.
+  if @is_blank() { return false }
   if earlier is some(opened) { return self != opened }
   not (parse_line(@lines[0]) is :line_set(name) and self == Profile.of(name, []))
 }

@@ -83,12 +83,16 @@ fn tidy_up(name: CueName) {
 // If the cue's last sitting was killed, what its editor had saved becomes the draft.
 fn recover_draft(name: CueName) {
   for left in storage.left_pages(name) {
-    earlier = earlier_profile(name).map(found => found.1)
-    if storage.load_page(name, left).has_typing_since(earlier) {
-      storage.adopt_page(name, left)
-    } else {
-      storage.remove_page(name, left)
-    }
+    settle_page(name, left, earlier_profile(name).map(found => found.1))
+  }
+}
+
+// A page that an editor has left behind becomes the draft, if anything was typed in it.
+fn settle_page(name: CueName, left: Str, opened: Profile?) {
+  if storage.load_page(name, left).has_typing_since(opened) {
+    storage.adopt_page(name, left)
+  } else {
+    storage.remove_page(name, left)
   }
 }
 
@@ -123,17 +127,17 @@ fn earlier_profile(name: CueName) -> (Origin, Profile)? {
 
 // Opens the editor once, and keeps what was typed. Returns none if the editor ends with an error.
 fn edit_draft(name: CueName, shown: Str, draft: Profile) -> Profile? {
-  // What comes back is what the editor saved, and any change is in the cue's draft by then.
+  // What comes back is what the editor saved, and any typing is in the cue's draft by then.
   claim if succeeds and result is some(kept) {
     last user.any_editor returned :saved(text)
       and kept == Profile.read(text)
-      and (kept == draft or storage.save_draft(name, kept) returned _)
+      and (kept == draft or kept.is_blank() or storage.save_draft(name, kept) returned _)
   }
 
   // Ctrl-C is the editor's. One that comes just after it has closed mustn't lose the typing.
   sockets.ignore_signals([:int, :quit], () => {
-    edited = Profile.read(try run_editor(name, shown))
-    if edited != draft { keep_draft(name, edited) }
+    edited = Profile.read(try run_editor(name, shown, draft))
+    if edited.has_typing_since(draft) { keep_draft(name, edited) }
     some(edited)
   })
 }
@@ -147,14 +151,14 @@ fn keep_draft(name: CueName, draft: Profile) {
 }
 
 // Returns none if the editor ends with an error. What it had saved by then becomes the draft.
-fn run_editor(name: CueName, text: Str) -> Text? {
-  match user.any_editor(text, storage.editor_folder(name), storage.page_extension) {
+fn run_editor(name: CueName, shown: Str, draft: Profile) -> Text? {
+  match user.any_editor(shown, storage.editor_folder(name), storage.page_extension) {
     :saved(edited) => edited
     :no_editor => fail error.other("set VISUAL or EDITOR to name your editor")
     :failed(_) => none
     :draft_left(file, _) => {
       left = file.name() else panic("the editor was given a file")
-      as_cleanup(() => storage.adopt_page(name, "{left}")) catch e {
+      as_cleanup(() => settle_page(name, "{left}", draft)) catch e {
         fail error.other("the draft couldn't be kept ({e}), so look for it in {file.display()}")
       }
 
