@@ -165,6 +165,21 @@ test "a cue's name can't lead its draft out of the folder" with scenarios {
   })
 }
 
+test "on a disk that ignores case, cue 12A doesn't take the draft of cue 12a" with scenarios {
+  on_stage(() => {
+    main_host().edit_disk(disk => { disk.ignores_case = true })
+    expect run_command("EDITOR=overrunning edit 12a --line heavy").exit_code == 1
+    refusal = run_command("EDITOR=safe edit 12A --line heavy")
+    expect read_file("drafts/12a.cue") == editors.overrunning
+    expect refusal == trouble(
+      "this disk takes 12A.cue for 12a.cue, so first finish that cue, or move it out of drafts/"
+    )
+
+    expect run_command("EDITOR=learning edit 12a").exit_code == 0
+    expect run_command("EDITOR=rising edit 12A --line light").exit_code == 0
+  })
+}
+
 test "a link in the drafts folder can't lead a write to the show" with scenarios {
   (link, target) = each<(Str, Path)>(("1.cue", "../show.json"), ("1.tmp", ".."))
   on_stage(() => {
