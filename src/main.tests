@@ -517,6 +517,43 @@ test "any run of sittings leaves the show and the drafts as a model does" (sitti
   })
 }
 
+// A part of a cue's name, and another that a disk or an encoding might take for it.
+table NamePart | text: Str | twin: Str {
+  letter       | "a"       | "A"
+  accent       | "é"       | "É"
+  slash        | "/"       | "%2F"
+  ending       | ".cue"    | ".tmp"
+  dot          | "."       | ".."
+}
+
+// The Bool says whether the second name has the part's twin.
+type NameParts = List<(NamePart, Bool)> where 1 <= it.size <= 3
+
+test "editing one cue neither shows nor loses another's typing" (
+  parts: NameParts,
+  ignores_case: Bool,
+  is_killed: Bool,
+) with scenarios {
+  first = parts.map(((part, _)) => "{part.text}").join("")
+  second = parts.map(((part, differs)) => "{if differs { part.twin } else { part.text }}").join("")
+  if first == second { return }
+
+  on_stage(() => {
+    main_host().edit_disk(disk => { disk.ignores_case = ignores_case })
+    if is_killed {
+      kill_while_editing("EDITOR=slow edit '{first}' --line heavy")
+    } else {
+      expect run_command("EDITOR=aborting edit '{first}' --line heavy").exit_code == 1
+    }
+
+    expect not look_at("'{second}' --line heavy").contains(safe_row)
+    is_confusable = ignores_case and first.equals_no_case_ascii(second)
+    expect run_command("EDITOR=rising edit '{second}' --line heavy").exit_code
+      == if is_confusable { 2 } else { 0 }
+    expect look_at("'{first}'").contains(safe_row)
+  })
+}
+
 table Concurrent  | arguments: Str {
   first_cue       | "EDITOR=safe edit 1"
   first_cue_again | "EDITOR=rising edit 1"
