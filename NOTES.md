@@ -48,3 +48,5 @@
 - A change to the rig never changes the show, so a saved cue that no longer passes stays there.
 - A name can't be blank, or have a space at either end or a control character. A line set's can't
   have `#`. A cue's is percent-encoded in the name of its draft.
+- Names that differ only in case are different cues. On a disk that ignores case, one of them can't
+  be edited while the other has a draft or a folder in drafts/.

@@ -37,6 +37,7 @@ pub fn edit_cue(name: CueName, line_set: Text?) -> Outcome {
 
   stage = storage.load_rig()
   _lock = storage.lock_drafts()
+  storage.check_files_are_own(name)
   recover_draft(name)
   (origin, first) = starting_profile(name, line_set, stage)
 

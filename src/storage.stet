@@ -90,6 +90,20 @@ pub fn draft_file(name: CueName) -> Path {
   "{drafts_folder}/{name.percent_encode()}.cue"
 }
 
+// Fails if this disk ignores case, and would give the cue a draft or a folder that's another cue's.
+pub fn check_files_are_own(name: CueName) {
+  entries = io.list_names(drafts_folder)
+  for ending in [".cue", ".tmp"] {
+    own = name.percent_encode() + ending
+    other = entries.first_where(entry => entry.equals_no_case_ascii(own)) else continue
+    if not entries.has(own) and io.exists("{drafts_folder}/{own}") {
+      fail error.other(
+        "this disk takes {own} for {other}, so first finish that cue, or move it out of drafts/"
+      )
+    }
+  }
+}
+
 pub fn load_draft(name: CueName) -> Profile? {
   contents = io.read(draft_file(name)) catch io.Error { reason: :missing, .. } { return none }
   Profile.read(contents.utf8_lossy())
