@@ -424,6 +424,16 @@ test "neither an empty page nor an editor's own file replaces a draft" with scen
   })
 }
 
+test "a note that was saved beside the page doesn't become the draft" with scenarios {
+  on_stage(() => {
+    expect run_command("EDITOR=overrunning edit 1 --line heavy").exit_code == 1
+    write_file("drafts/1.tmp/notes.txt", "ask Sam")
+    _ = look_at("1")
+    expect read_file("drafts/1.cue") == editors.overrunning
+    expect read_file("drafts/1.tmp/notes.txt") == "ask Sam"
+  })
+}
+
 test "whatever fails as a killed sitting's typing is recovered, it isn't lost" with scenarios {
   on_stage(() => {
     saved = save_first_cue()
