@@ -434,6 +434,38 @@ test "a note that was saved beside the page doesn't become the draft" with scena
   })
 }
 
+// Files that an operator, an editor or a syncing service may put beside the page.
+type Neighbour = notes | copy_before | copy_after | backup | swap_file | lock_file
+type Neighbours = List<Neighbour> where it.size <= 4
+
+table neighbour_name(neighbour: Neighbour, page: Str) -> Text {
+  :notes       | _ => "notes.txt"
+  :copy_before | _ => "Copy of {page}"
+  :copy_after  | _ => page.replace(".txt", " (conflicted copy).txt")
+  :backup      | _ => "{page}~"
+  :swap_file   | _ => ".{page}.swp"
+  :lock_file   | _ => ".#{page}"
+}
+
+test "after a kill, the page is recovered and every other file is left alone" (
+  neighbours: Neighbours,
+  is_empty: Bool,
+) with scenarios {
+  contents = if is_empty { "" } else { editors.rising }
+  on_stage(() => {
+    kill_while_editing("EDITOR=slow edit 1 --line heavy")
+    page = main_host()
+      .run_function(() => io.list_names("drafts/1.tmp"))
+      .filter(file => file.ends_with(".txt"))[0]
+    files = neighbours.map(neighbour => "drafts/1.tmp/{neighbour_name(neighbour, page)}")
+    for file in files { write_file(file, contents) }
+
+    _ = look_at("1")
+    expect read_file("drafts/1.cue") == editors.safe
+    expect files.all(file => read_file(file) == contents)
+  })
+}
+
 test "whatever fails as a killed sitting's typing is recovered, it isn't lost" with scenarios {
   on_stage(() => {
     saved = save_first_cue()
