@@ -37,8 +37,8 @@
 - While the editor is open, Ctrl-C and Ctrl-\ are the editor's. If one ends it, that's an error like
   any other, and if it carries on, so does the sitting.
 - If the program is killed while the editor is open, what the editor had saved waits in
-  drafts/CUE.tmp/, and becomes the draft when that cue is next edited. The editor's own files there,
-  such as vim's swap file, are left alone.
+  drafts/CUE.tmp/, and becomes the draft when that cue is next edited. Other files there, such as vim's
+  swap file or a copy of the page, are left alone.
 - A page that comes back empty never replaces the draft, however the editor ended.
 - No draft is made if nothing was typed. If the disk won't take one, the profile is printed instead.
 - The operator's own `#` comments are kept in the draft, but not in the show.

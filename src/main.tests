@@ -414,8 +414,9 @@ test "a kill makes no draft if nothing was typed, and keeps one that was there" 
 test "neither an empty page nor an editor's own file replaces a draft" with scenarios {
   on_stage(() => {
     expect run_command("EDITOR=overrunning edit 1 --line heavy").exit_code == 1
-    write_file("drafts/1.tmp/page.txt", "")
-    own_files = [".page.txt.swp", ".#page.txt", "page.txt~"]
+    page = "tmp-1-2-3-4-draft.txt"
+    write_file("drafts/1.tmp/{page}", "")
+    own_files = [".{page}.swp", ".#{page}", "{page}~"]
     for file in own_files { write_file("drafts/1.tmp/{file}", "the editor's") }
 
     _ = look_at("1")

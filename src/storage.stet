@@ -139,9 +139,11 @@ pub fn tidy_editor_folder(name: CueName) {
 pub fn left_pages(name: CueName) -> List<Text> {
   entries = io.list(editor_folder(name)) catch io.Error { reason: :missing, .. } { return [] }
 
-  // An editor's hidden files may be named after the page, as Emacs's lock is.
+  // This is how `user.any_editor` names a page. Other files are the editor's or the operator's.
   entries
-    .filter(entry => entry.name.ends_with(page_extension) and not entry.name.starts_with("."))
+    .filter(
+      entry => entry.name.starts_with("tmp-") and entry.name.ends_with("-draft{page_extension}")
+    )
     .sorted_by(entry => entry.stat.modified)
     .map(entry => entry.name)
 }
