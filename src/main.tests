@@ -467,6 +467,17 @@ test "after a kill, the page is recovered and every other file is left alone" (
   })
 }
 
+test "a page that a kill left doesn't replace a draft that was changed since" with scenarios {
+  on_stage(() => {
+    expect run_command("EDITOR=overrunning edit 1 --line heavy").exit_code == 1
+    kill_while_editing("EDITOR=staring edit 1")
+    _ = tasks.sleep(1m)
+    write_file("drafts/1.cue", editors.rising)
+    _ = look_at("1")
+    expect read_file("drafts/1.cue") == editors.rising
+  })
+}
+
 test "whatever fails as a killed sitting's typing is recovered, it isn't lost" with scenarios {
   on_stage(() => {
     saved = save_first_cue()
