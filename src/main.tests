@@ -360,6 +360,12 @@ const safe_row = "#> down 500 mm/s, stopping margin 350 mm"
 
 fn in_drafts() -> List<Text> { main_host().run_function(() => io.list_names("drafts")) }
 
+// Returns the name of the page that a killed sitting has left for cue 1.
+fn left_page() -> Text {
+  files = main_host().run_function(() => io.list_names("drafts/1.tmp"))
+  files.first_where(file => file.ends_with(".txt")) else panic("no page was left")
+}
+
 test "after a kill, what the editor had saved is the cue's draft" with scenarios {
   has_draft = each(false, true)
   on_stage(() => {
@@ -455,9 +461,7 @@ test "after a kill, the page is recovered and every other file is left alone" (
   contents = if is_empty { "" } else { editors.rising }
   on_stage(() => {
     kill_while_editing("EDITOR=slow edit 1 --line heavy")
-    page = main_host()
-      .run_function(() => io.list_names("drafts/1.tmp"))
-      .filter(file => file.ends_with(".txt"))[0]
+    page = left_page()
     files = neighbours.map(neighbour => "drafts/1.tmp/{neighbour_name(neighbour, page)}")
     for file in files { write_file(file, contents) }
 
@@ -475,6 +479,27 @@ test "a page that a kill left doesn't replace a draft that was changed since" wi
     write_file("drafts/1.cue", editors.rising)
     _ = look_at("1")
     expect read_file("drafts/1.cue") == editors.rising
+  })
+}
+
+test "if a page and a newer draft differ, both are kept until the operator chooses" with scenarios {
+  (is_saved, has_draft, keeps_page) = (each(false, true), each(false, true), each(false, true))
+  on_stage(() => {
+    if is_saved { _ = save_first_cue() }
+    if has_draft { write_file("drafts/1.cue", editors.overrunning) }
+    kill_while_editing("EDITOR=slow edit 1{if is_saved or has_draft { "" } else { " -l heavy" }}")
+    page = "drafts/1.tmp/{left_page()}"
+    _ = tasks.sleep(1m)
+    write_file("drafts/1.cue", editors.rising)
+
+    refusal = run_command("EDITOR=idle edit 1")
+    expect read_file(page) == editors.safe and read_file("drafts/1.cue") == editors.rising
+    expect refusal
+      == trouble("drafts/1.cue was changed after {page}, so delete the one that you don't want")
+
+    scenarios.remove_file(if keeps_page { "drafts/1.cue" } else { page })
+    _ = look_at("1")
+    expect read_file("drafts/1.cue") == if keeps_page { editors.safe } else { editors.rising }
   })
 }
 
