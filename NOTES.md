@@ -39,6 +39,8 @@
 - If the program is killed while the editor is open, what the editor had saved waits in
   drafts/CUE.tmp/, and becomes the draft when that cue is next edited. Other files there, such as vim's
   swap file or a copy of the page, are left alone.
+- If the draft was changed after such a page was, and they differ, `edit` is refused until one of
+  them is deleted.
 - A page that comes back empty never replaces the draft, however the editor ended.
 - No draft is made if nothing was typed. If the disk won't take one, the profile is printed instead.
 - The operator's own `#` comments are kept in the draft, but not in the show.

@@ -494,8 +494,9 @@ test "if a page and a newer draft differ, both are kept until the operator choos
 
     refusal = run_command("EDITOR=idle edit 1")
     expect read_file(page) == editors.safe and read_file("drafts/1.cue") == editors.rising
-    expect refusal
-      == trouble("drafts/1.cue was changed after {page}, so delete the one that you don't want")
+    expect refusal == trouble(
+      "\"drafts/1.cue\" was changed after \"{page}\", so delete the one that you don't want"
+    )
 
     scenarios.remove_file(if keeps_page { "drafts/1.cue" } else { page })
     _ = look_at("1")

@@ -152,7 +152,17 @@ pub fn load_page(name: CueName, page: Str) -> Profile {
   Profile.read(io.read(page_file(name, page)).utf8_lossy())
 }
 
-// Makes a draft of a page that an editor has left behind.
-pub fn adopt_page(name: CueName, page: Str) { io.rename(page_file(name, page), draft_file(name)) }
+// Makes a draft of a page that an editor has left behind. If the draft is the newer of the two,
+// either may have work that the other lacks, so this fails and leaves both.
+pub fn adopt_page(name: CueName, page: Str) {
+  (from, to) = (page_file(name, page), draft_file(name))
+  if io.stat(from) is some(left) and io.stat(to) is some(draft) and draft.modified > left.modified {
+    fail error.other(
+      "{to.display()} was changed after {from.display()}, so delete the one that you don't want"
+    )
+  }
+
+  io.rename(from, to)
+}
 
 pub fn remove_page(name: CueName, page: Str) { io.remove(page_file(name, page)) }
