@@ -165,6 +165,14 @@ test "a cue's name can't lead its draft out of the folder" with scenarios {
   })
 }
 
+test "a cue can have a title in Russian" with scenarios {
+  title = "Акт второй, сцена третья: луна спускается над садом"
+  on_stage(() => {
+    expect run_command("EDITOR=rising edit '{title}' --line light")
+      == CommandResult { stdout: "Saved cue {title}: peak speed 1200 mm/s, no descent.\n" }
+  })
+}
+
 test "on a disk that ignores case, cue 12A doesn't take the draft of cue 12a" with scenarios {
   on_stage(() => {
     main_host().edit_disk(disk => { disk.ignores_case = true })
