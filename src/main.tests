@@ -173,6 +173,24 @@ test "a cue can have a title in Russian" with scenarios {
   })
 }
 
+test "a name of any length has a draft of its own, and can be saved" with scenarios {
+  start = each("a", "/", "月").repeat(each(27, 28, 83, 84, 250, 251, 1000))
+  on_stage(() => {
+    kill_while_editing("EDITOR=slow edit {start}1 --line heavy")
+    expect run_command("EDITOR=overrunning edit {start}2 --line heavy").exit_code == 1
+    expect look_at("{start}1").contains(safe_row)
+    expect look_at("{start}2").contains("on the blackout")
+
+    // A draft is named after its cue whenever a disk allows that.
+    plain = "{start}2".percent_encode() + ".cue"
+    expect in_drafts().has(plain) == (plain.size <= 255)
+
+    expect run_command("EDITOR=idle edit {start}1").exit_code == 0
+    expect run_command("EDITOR=learning edit {start}2").exit_code == 0
+    expect in_drafts() == []
+  })
+}
+
 test "on a disk that ignores case, cue 12A doesn't take the draft of cue 12a" with scenarios {
   on_stage(() => {
     main_host().edit_disk(disk => { disk.ignores_case = true })
