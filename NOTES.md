@@ -49,6 +49,6 @@
 - Only one cue at a time can be edited in a folder. A second `edit` is refused, and `list` still works.
 - A change to the rig never changes the show, so a saved cue that no longer passes stays there.
 - A name can't be blank, or have a space at either end or a control character. A line set's can't
-  have `#`. A cue's is percent-encoded in the name of its draft.
+  have `#`. A cue's is percent-encoded in the name of its draft, and shortened if it has to be.
 - Names that differ only in case are different cues. On a disk that ignores case, one of them can't
   be edited while the other has a draft or a folder in drafts/.

@@ -1,8 +1,10 @@
 // The files in a production's folder. No other module reads or writes any.
+import codec
 import error
 import file_changes
 import io
 import json
+import sha256
 import ./cue { Cue }
 import ./profile { Profile }
 import ./rig { Rig }
@@ -12,6 +14,9 @@ const rig_file: Path = "rig.json"
 const show_file: Path = "show.json"
 const drafts_folder: Path = "drafts"
 pub const page_extension: Literal = ".txt"
+
+// A file's name can have 255 bytes, and .cue or .tmp takes four.
+const max_stem_bytes = 251
 
 // Whatever follows the marker /./ in a path has to stay inside the folder before it. A path that
 // isn't valid names no file at all.
@@ -83,18 +88,26 @@ pub fn lock_drafts() -> io.Lock {
   }
 }
 
-// The name is encoded, since a cue's may have a slash in it.
+// The name is encoded, since a cue's may have a slash in it. If that's too long for a file, it's
+// cut short, and a digest after a + keeps it apart from every other name.
+fn file_stem(name: CueName) -> Text {
+  encoded = name.percent_encode()
+  if encoded.size <= max_stem_bytes { return encoded }
+  digest = "+{codec.hex(sha256.sha256(name))}"
+  encoded.first_bytes(max_stem_bytes - digest.size) + digest
+}
+
 pub fn draft_file(name: CueName) -> Path {
   claim is_in_drafts(result)
 
-  "{drafts_folder}/{name.percent_encode()}.cue"
+  "{drafts_folder}/{file_stem(name)}.cue"
 }
 
 // Fails if this disk ignores case, and would give the cue a draft or a folder that's another cue's.
 pub fn check_files_are_own(name: CueName) {
   entries = io.list_names(drafts_folder)
   for ending in [".cue", ".tmp"] {
-    own = name.percent_encode() + ending
+    own = file_stem(name) + ending
     other = entries.first_where(entry => entry.equals_no_case_ascii(own)) else continue
     if not entries.has(own) and io.exists("{drafts_folder}/{own}") {
       fail error.other(
@@ -118,13 +131,13 @@ pub fn remove_draft(name: CueName) { io.remove(draft_file(name)) }
 pub fn editor_folder(name: CueName) -> Path {
   claim is_in_drafts(result)
 
-  "{drafts_folder}/{name.percent_encode()}.tmp"
+  "{drafts_folder}/{file_stem(name)}.tmp"
 }
 
 fn page_file(name: CueName, page: Str) -> Path {
   claim is_in_drafts(result)
 
-  "{drafts_folder}/{name.percent_encode()}.tmp/{page}"
+  "{drafts_folder}/{file_stem(name)}.tmp/{page}"
 }
 
 pub fn make_editor_folder(name: CueName) { io.make_folders(editor_folder(name)) }
