@@ -98,3 +98,7 @@ expect_text drafts/12.cue '1000 200'
 # An editor that carries on after Ctrl-C can still finish the cue.
 expect_exit 0 in_own_group env EDITOR='trap "" INT; sh ctrl_c' "$PROGRAM" edit 12
 expect_text out 'peak speed 100 mm/s'
+
+# An editor that can't be started is trouble, and isn't the operator giving up.
+expect_exit 2 env EDITOR=no-such-editor "$PROGRAM" edit 12
+expect_text err "your editor couldn't be started"
