@@ -102,3 +102,19 @@ expect_text out 'peak speed 100 mm/s'
 # An editor that can't be started is trouble, and isn't the operator giving up.
 expect_exit 2 env EDITOR=no-such-editor "$PROGRAM" edit 12
 expect_text err "your editor couldn't be started"
+
+# That's so whatever stops it, for a new cue, a saved one or a draft, and nothing is changed.
+echo 'exit 0' > not_executable
+printf '#!/no/such/shell\n' > no_interpreter
+chmod +x no_interpreter
+mkdir folder
+expect_exit 1 env EDITOR='sh stubborn' "$PROGRAM" edit 13 --line 7
+cat show.json drafts/13.cue > before
+for editor in 'no-such-editor --wait' ./missing ./not_executable ./no_interpreter ./folder; do
+  for cue in 11 12 13; do
+    expect_exit 2 env EDITOR="$editor" "$PROGRAM" edit "$cue" --line 7
+    expect_text err "your editor couldn't be started"
+    cat show.json drafts/13.cue | cmp - before
+    [ "$(ls -A drafts)" = 13.cue ]
+  done
+done
