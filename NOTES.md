@@ -34,6 +34,7 @@
   a draft that passes, and updates a cue's figures after the rig has changed.
 - If the editor ends with an error, or the program gets SIGHUP or SIGTERM while it's open, the cue
   isn't saved even if it would pass. What the editor had saved becomes the draft.
+- An editor that can't be found or run is trouble (exit code 2), and doesn't count as giving up.
 - While the editor is open, Ctrl-C and Ctrl-\ are the editor's. If one ends it, that's an error like
   any other, and if it carries on, so does the sitting.
 - If the program is killed while the editor is open, what the editor had saved waits in

@@ -156,6 +156,9 @@ fn run_editor(name: CueName, shown: Str, draft: Profile) -> Text? {
   match user.any_editor(shown, storage.editor_folder(name), storage.page_extension) {
     :saved(edited) => edited
     :no_editor => fail error.other("set VISUAL or EDITOR to name your editor")
+    // The shell exits with 126 or 127 if it can't run a command.
+    :failed(:exited(126 | 127) | :not_runnable | :failed(_)) =>
+      fail error.other("your editor couldn't be started, so check VISUAL or EDITOR")
     :failed(_) => none
     :draft_left(file, _) => {
       left = file.name() else panic("the editor was given a file")
