@@ -118,3 +118,11 @@ for editor in 'no-such-editor --wait' ./missing ./not_executable ./no_interprete
     [ "$(ls -A drafts)" = 13.cue ]
   done
 done
+
+# Output that's lost is trouble too, though the cue is saved. Only some systems have /dev/full.
+if [ -c /dev/full ]; then
+  expect_exit 2 env EDITOR='sh learning' sh -c '"$0" edit 13 > /dev/full' "$PROGRAM"
+  expect_text err 'the cue is saved, but'
+  expect_text show.json '"13"'
+  expect_exit 2 sh -c '"$0" list > /dev/full' "$PROGRAM"
+fi
