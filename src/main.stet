@@ -1,5 +1,6 @@
 // The command line, and what each command prints.
 import cli
+import error
 import file_changes
 import io
 import sockets
@@ -88,7 +89,10 @@ const exit_trouble: u8 = 2
 fn edit_command(name: CueName, line_set: Text?) -> u8 {
   match session.edit_cue(name, line_set) {
     :saved(passed) => {
-      Console.print("Saved cue {name}: {summary(passed)}.")
+      as_cleanup(() => io.write_stdout("Saved cue {name}: {summary(passed)}.\n")) catch e {
+        fail error.other("the cue is saved, but its figures couldn't be printed: {e}")
+      }
+
       0
     }
     :gave_up => {
