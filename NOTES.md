@@ -14,6 +14,17 @@
   for it, so every cue on that line set is refused, even one that only rises.
 - **Should acceleration be limited?** The spec gives no limit, so the arbor is taken to move at a
   steady speed from each point to the next, and a sudden change of speed passes.
+- **Should closing an abandoned draft unchanged save it?** It does, if the draft passes. So someone
+  who quit with `:cq`, and later opens the cue just to look and quits with `:q`, replaces the cue in
+  the show. The page says that it's a draft. The alternative is to ask first.
+- **Should a comment that's typed after a row's `#>` note be kept?** It's dropped with the note, as
+  the page warns, though the end of the line is where one would type it. The alternative is to keep
+  whatever follows a second `#`.
+- **Is a show.json that links to a missing file an empty show?** It is here, as a missing one is. So
+  if it links to a drive that isn't mounted, `list` shows no cues and exits with 0. The alternative
+  is to refuse it, and then the link couldn't be made before the first cue is saved.
+- **Does the gap at the end of README.md matter?** It lasts a few milliseconds. Closing it means
+  starting the editor ourselves, in place of the `user` module that the spec advises.
 
 ## Rules that must always hold
 1. No saved cue takes the arbor outside its travel.
