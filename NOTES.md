@@ -49,8 +49,8 @@
 - While the editor is open, Ctrl-C and Ctrl-\ are the editor's. If one ends it, that's an error like
   any other, and if it carries on, so does the sitting.
 - If the program is killed while the editor is open, what the editor had saved waits in
-  drafts/CUE.tmp/, and becomes the draft when that cue is next edited. Other files there, such as vim's
-  swap file or a copy of the page, are left alone.
+  drafts/CUE.tmp/, and becomes the draft when that cue is next edited. Other files there, such as
+  vim's swap file or a copy of the page, are left alone.
 - If the draft was changed after such a page was, and they differ, `edit` is refused until one of
   them is deleted.
 - A page that comes back empty never replaces the draft, however the editor ended.
